@@ -1,0 +1,54 @@
+import ./geometry { distance }
+
+fn complaint(text: Str) -> Text {
+  _ = parse(text) catch e { return e.message }
+  "none"
+}
+
+fn is_at(figure: Figure, name: Str, x: F64, y: F64) -> Bool {
+  figure.circles.any(circle => circle.name == name and distance(circle.center, vec2(x, y)) < 1e-9)
+}
+
+test "a description gives a title, numbers, circles and lines" {
+  described = parse("""
+    #A comment
+    title Bend #2  # Another comment
+    numbers 2, 4, 6
+
+    line A B
+    circle B at 1.5 -2
+    circle A at 0 0
+    circle C at 3 0
+    ring C B A
+    """)
+  expect described.title == "Bend #2" and described.numbers == "2, 4, 6"
+  expect described.figure.lines
+    == [Line { circles: [0, 1], is_ring: false }, Line { circles: [2, 1, 0], is_ring: true }]
+  expect is_at(described.figure, "B", 1.5, -2.0)
+}
+
+test "a file from a Windows editor reads the same, and the numbers start from 1" {
+  described = parse("\u{feff}around A B radius 1\r\nline A B\r\n")
+  expect described.title == "Magic Figure" and described.numbers == "1-2"
+}
+
+test "around goes clockwise from the top" {
+  figure = parse("around A B C D radius 2\naround E F radius 1 turned 90\nline A B C D E F").figure
+  expect is_at(figure, "A", 0.0, 2.0) and is_at(figure, "B", 2.0, 0.0)
+  expect is_at(figure, "E", 1.0, 0.0) and is_at(figure, "F", -1.0, 0.0)
+}
+
+test "each mistake is explained" {
+  expect complaint("") == "the figure has no lines"
+  expect complaint("\nlime A B").starts_with("row 2: expected title, numbers")
+  expect complaint("title A\ntitle B") == "row 2: there's already a row for the title"
+  expect complaint("circle A 1 2") == "row 1: write it as: circle A at 3 4"
+  expect complaint("around radius 2").starts_with("row 1: write it as: around")
+  expect complaint("circle A at 1 {each("x", "nan", "inf", "1e7")}").contains("expected a number")
+  expect complaint("around A A radius 1") == "row 1: A already has a place"
+  expect complaint("line A") == "row 1: a line needs at least two circles"
+  expect complaint("ring A B") == "row 1: a ring needs at least three circles"
+  expect complaint("line A B A") == "row 1: A is named twice"
+  expect complaint("around A B C radius 1\nline A B") == "C isn't on any line"
+  expect complaint("around A B radius 1\nline A B C").starts_with("can't tell where C goes")
+}
