@@ -3,6 +3,7 @@ import vectors { vec2 }
 import ./figure { Circle, Figure, Line }
 import ./geometry { Point, on_dial }
 import ./mistake { Mistake, mistake }
+import ./placement
 
 const max_coordinate = 1_000_000.0
 
@@ -24,6 +25,7 @@ pub fn parse(text: Str) -> Description {
     draft.add_statement(row.words().list()) catch e { fail mistake("row {index + 1}: {e.message}") }
   }
 
+  placement.fill_in(draft.lines, edit draft.places)
   draft.finish()
 }
 

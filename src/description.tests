@@ -52,3 +52,21 @@ test "each mistake is explained" {
   expect complaint("around A B C radius 1\nline A B") == "C isn't on any line"
   expect complaint("around A B radius 1\nline A B C").starts_with("can't tell where C goes")
 }
+
+test "circles with no place are spaced evenly between those that have one" {
+  figure = parse("circle A at 0 0\ncircle D at 3 0\ncircle F at 3 8\nline A B C D E F").figure
+  expect is_at(figure, "B", 1.0, 0.0) and is_at(figure, "C", 2.0, 0.0)
+  expect is_at(figure, "E", 3.0, 4.0)
+}
+
+test "a circle on two lines goes where they cross, before others are spaced" {
+  figure = parse("""
+    circle A at 0 0
+    circle B at 10 0
+    circle C at 2 -1
+    circle D at 2 5
+    line A near cross B
+    line C cross D
+    """).figure
+  expect is_at(figure, "cross", 2.0, 0.0) and is_at(figure, "near", 1.0, 0.0)
+}

@@ -9,3 +9,16 @@ pub fn on_dial(radius: F64, degrees: F64) -> Point {
 }
 
 pub fn distance(a: Point, b: Point) -> F64 { (a - b).length() }
+
+pub data Segment { from: Point, to: Point }
+
+// Where two segments cross, if they do so between their ends.
+pub fn Segment.crossing(self, other: Segment) -> Point? {
+  along = @to - @from
+  across = other.to - other.from
+  slant = along.cross(across)
+  if slant.abs() <= 1e-9 * along.length() * across.length() { return none }
+  here = (other.from - @from).cross(across) / slant
+  there = (other.from - @from).cross(along) / slant
+  if 0.0 < here < 1.0 and 0.0 < there < 1.0 { @from.mix(@to, here) } else { none }
+}
