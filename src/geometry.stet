@@ -22,3 +22,36 @@ pub fn Segment.crossing(self, other: Segment) -> Point? {
   there = (other.from - @from).cross(along) / slant
   if 0.0 < here < 1.0 and 0.0 < there < 1.0 { @from.mix(@to, here) } else { none }
 }
+
+pub fn Segment.distance_to(self, point: Point) -> F64 {
+  along = @to - @from
+  if along.length_squared() == 0.0 { return distance(@from, point) }
+  nearest = ((point - @from).dot(along) / along.length_squared()).clamp(0.0, 1.0)
+  distance(@from.mix(@to, nearest), point)
+}
+
+// The center of the circle through three points, unless they're in a row.
+pub fn circumcenter(a: Point, b: Point, c: Point) -> Point? {
+  ab = b - a
+  ac = c - a
+  slant = ab.cross(ac)
+  if slant.abs() <= 1e-9 * ab.length() * ac.length() { return none }
+  offset = ab.scale(ac.length_squared()) - ac.scale(ab.length_squared())
+  a + offset.perpendicular().scale(0.5 / slant)
+}
+
+pub data Bounds { low: Point, high: Point }
+
+pub fn Bounds.around(points: [Point]) -> Bounds {
+  require points.size > 0
+
+  var low = points[0], high = points[0]
+  for point in points {
+    low = low.min(point)
+    high = high.max(point)
+  }
+
+  Bounds { low, high }
+}
+
+pub fn Bounds.longer_side(self) -> F64 { (@high - @low).max_abs_component() }

@@ -1,0 +1,105 @@
+// Decides the course of each line and the size of the circles, so that the picture can't mislead.
+import ./figure { Figure, Line }
+import ./geometry { Bounds, Point, Segment, circumcenter, distance, on_dial }
+import ./mistake { mistake }
+
+// There's a course for each line, and a curve is a course of many short segments.
+pub data Outline { centers: List<Point>, radius: F64, courses: List<List<Point>> }
+
+// A line that comes within this share of the least gap between circles counts as touching one.
+const touching = 0.15
+
+pub fn Outline.of(figure: Figure) -> Outline {
+  centers = figure.centers()
+  gap = least_gap(figure)
+  var radius = min(0.39 * gap, 0.11 * Bounds.around(centers).longer_side())
+  var courses = List<List<Point>>(), uses = Map<(Size, Size), Int>()
+  for line in figure.lines {
+    course = round_course(line, centers, gap) else straight_course(line, centers, edit uses)
+    if nearest_stranger(line, course, centers) is some((stranger, clearance)) {
+      if clearance < touching * gap {
+        names = line.circles.map(circle => figure.circles[circle].name).join(" ")
+        name = figure.circles[stranger].name
+        fail mistake("the line {names} runs through {name}, so add {name} to it or move it away")
+      }
+
+      radius = min(radius, 0.8 * clearance)
+    }
+
+    courses.push(course)
+  }
+
+  Outline { centers, radius, courses }
+}
+
+fn least_gap(figure: Figure) -> F64 {
+  size = Bounds.around(figure.centers()).longer_side()
+  var least = size
+  for index, circle in figure.circles {
+    for other in figure.circles[..index] {
+      gap = distance(circle.center, other.center)
+      if gap <= 1e-6 * size {
+        fail mistake("{other.name} and {circle.name} are in the same place")
+      }
+
+      least = min(least, gap)
+    }
+  }
+
+  least
+}
+
+// The circle that's nearest to a line without being on it, and how near its center is.
+fn nearest_stranger(line: Line, course: [Point], centers: [Point]) -> (Size, F64)? {
+  var nearest: (Size, F64)? = none
+  for circle, center in centers {
+    if line.circles.has(circle) { continue }
+    for at in 1..course.size {
+      clearance = Segment { from: course[at - 1], to: course[at] }.distance_to(center)
+      if clearance < (nearest?.1 else F64.infinity()) { nearest = (circle, clearance) }
+    }
+  }
+
+  nearest
+}
+
+// A ring is drawn round if a round course passes through all of its circles, and through no other.
+fn round_course(line: Line, centers: [Point], gap: F64) -> List<Point>? {
+  if not line.is_ring { return none }
+  own = line.circles.map(circle => centers[circle])
+  middle = try circumcenter(own[0], own[own.size / 3], own[2 * own.size / 3])
+  radius = distance(middle, own[0])
+  if radius > Bounds.around(centers).longer_side() { return none }
+  for circle, center in centers {
+    is_touched = (distance(middle, center) - radius).abs() < touching * gap
+    if is_touched != line.circles.has(circle) { return none }
+  }
+
+  List.filled_by(121, step => middle + on_dial(radius, 3.0 * F64(step)))
+}
+
+// Where earlier lines already join two circles, this one bows aside so that it hides none of them.
+fn straight_course(line: Line, centers: [Point], edit uses: Map<(Size, Size), Int>) -> List<Point> {
+  stops = if line.is_ring { line.circles + [line.circles[0]] } else { line.circles }
+  var course: List<Point> = [centers[stops[0]]]
+  for at in 1..stops.size {
+    (from, to) = (stops[at - 1], stops[at])
+    pair = (min(from, to), max(from, to))
+    edit earlier = uses.get_or_insert(pair, 0)
+    if earlier > 0 {
+      lane = if earlier % 2 == 1 { (earlier + 1) / 2 } else { -earlier / 2 }
+      aside = (centers[pair.1] - centers[pair.0]).perpendicular().scale(0.12 * F64(lane))
+      for step in 1..16 {
+        along = F64(step) / 16.0
+        course.push(
+          centers[from].mix(centers[to], along) + aside.scale(4.0 * along * (1.0 - along))
+        )
+      }
+    }
+
+    course.push(centers[to])
+    earlier += 1
+  }
+
+  course
+}

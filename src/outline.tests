@@ -1,0 +1,42 @@
+import ./mistake { Mistake }
+import ./samples { figure_of, square }
+
+test "circles don't touch each other, or the lines that they aren't on" {
+  figure = figure_of(each("star-5", "star-16", "wheel-4", "wheel-32", "triangle-12", square(4)))
+  outline = Outline.of(figure)
+  for index, center in outline.centers {
+    expect outline.centers[..index].all(other => distance(center, other) > 2.0 * outline.radius)
+    for line in figure.lines {
+      ends = line.circles.map(circle => outline.centers[circle])
+      whole = Segment { from: ends[0], to: ends[ends.size - 1] }
+      expect (whole.distance_to(center) <= outline.radius) == line.circles.has(index)
+    }
+  }
+}
+
+test "a figure that would mislead is refused" {
+  expect Outline.of(figure_of("around A C radius 1\nline A B C\nline A C")) fails Mistake {
+    message: "the line A C runs through B, so add B to it or move it away",
+  }
+
+  expect Outline.of(figure_of("around A B radius 0\nline A B")) fails Mistake {
+    message: "A and B are in the same place",
+  }
+}
+
+test "a ring is round, unless that would take in other circles" {
+  round = Outline.of(figure_of("circle A at 8 1\ncircle B at 3 6\ncircle C at 0 -3\nring A B C"))
+  expect round.courses[0].size > 100
+  expect round.courses[0].all(
+    point => (distance(point, Point { x: 3.0, y: 1.0 }) - 5.0).abs() < 1e-9
+  )
+
+  cornered = Outline.of(figure_of("around A B C D E F radius 1\nring A C E\nring B D F"))
+  expect cornered.courses.map(course => course.size) == [4, 4]
+}
+
+test "lines between the same two circles don't hide each other" {
+  outline = Outline.of(figure_of("around A B radius 1\nline A B\nline B A\nline A B"))
+  expect outline.courses[0].size == 2
+  expect outline.courses[1][8].x * outline.courses[2][8].x < -0.01
+}
