@@ -1,0 +1,45 @@
+import ./brute_force { all_answers, random_rules, total_of }
+import ./samples { figure_of, rules_of, square }
+import ./symmetry
+
+fn answers_of(plan: Plan, total: Int) -> List<List<Int>> {
+  var rng = random.new(total), effort = Int.max_value(), found = List<List<Int>>()
+  ending = run(plan, total, edit rng, edit effort, answer => {
+    found.push(copy answer)
+    false
+  })
+
+  expect ending is :exhausted
+  found
+}
+
+fn count_different(text: Str, total: Int) -> Int {
+  answers_of(Plan.new(rules_of(text), symmetry.find_all(figure_of(text))), total).size
+}
+
+test "the search finds what trying every order finds, once each" (seed: Int) {
+  rules = random_rules(seed)
+  plan = Plan.new(rules, [])
+  expected = all_answers(rules)
+  for total in -15..=35 {
+    expect answers_of(plan, total).sorted()
+      == expected.filter(answer => total_of(rules, answer) == total).sorted()
+  }
+}
+
+test "the counts of different answers are the published ones" {
+  expect count_different("star-5", 22) == 0
+  expect count_different("star-6", 26) == 80
+  expect count_different("star-7", 30) == 72
+  expect count_different(square(3), 15) == 1
+  expect count_different(square(4), 34) == 880
+}
+
+test "a search says why it ended" {
+  plan = Plan.new(rules_of("star-6"), [])
+  var rng = random.new(1), effort = 10
+  expect run(plan, 26, edit rng, edit effort, _ => true) is :out_of_effort
+  effort = 1_000_000
+  expect run(plan, 26, edit rng, edit effort, _ => true) is :satisfied
+  expect effort < 1_000_000
+}
