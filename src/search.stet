@@ -15,7 +15,7 @@ type Search {
 
 // Passes each answer to `is_enough`, until that returns true. The search spends `effort`, about one
 // for each test of an equation, so it ends the same way on every machine.
-pub fn run(
+fn run(
   plan: Plan,
   total: Int,
   edit rng: Rng,
@@ -32,6 +32,27 @@ pub fn run(
   }
 
   search.fill_from(0, edit rng, edit effort, is_enough)
+}
+
+// A search that starts badly can take very long, so callers run many with growing limits.
+pub const first_turn = 2000
+
+pub fn next_turn(turn: Int) -> Int { turn + turn / 4 }
+
+// Runs a new search that spends at most about `turn` of the effort.
+pub fn take_turn(
+  plan: Plan,
+  total: Int,
+  turn: Int,
+  edit rng: Rng,
+  edit effort: Int,
+  is_enough: fn([Int]) -> Bool,
+) -> Ending {
+  var allowance = min(turn, effort)
+  effort -= allowance
+  ending = run(plan, total, edit rng, edit allowance, is_enough)
+  effort += allowance
+  ending
 }
 
 fn Search.fill_from(

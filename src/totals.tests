@@ -1,0 +1,35 @@
+import ./brute_force { all_answers, random_rules, total_of }
+import ./numbers
+import ./samples { figure_of, rules_of }
+import ./symmetry
+
+fn surveyed(plan: Plan, enough: Size, effort: Int) -> Text {
+  report(survey(plan, candidates(plan), enough, effort), numbers.parse("1", 1).notation)
+}
+
+test "the totals and their counts are those from trying every order" (seed: Int) {
+  rules = random_rules(seed)
+  plan = Plan.new(rules, [])
+  var expected = Map<Int, Int>()
+  for answer in all_answers(rules) { expected.increment(total_of(rules, answer)) }
+
+  tallies = survey(plan, candidates(plan), 10_000, 1_000_000_000)
+  expect tallies.all(tally => tally.is_complete)
+  expect Map.of(tallies.filter(tally => tally.found > 0), tally => (tally.total, Int(tally.found)))
+    == expected
+}
+
+test "each answer is counted once for all of its turns and reflections" {
+  name = each("triangle-3", "wheel-4", "wheel-6", "around A B C D radius 1\nline A B\nline C D")
+  symmetries = symmetry.find_all(figure_of(name))
+  plan = Plan.new(rules_of(name), symmetries)
+  tallies = survey(plan, candidates(plan), 10_000, 1_000_000_000)
+  expect tallies.sum(tally => tally.found) * symmetries.size == all_answers(plan.rules).size
+}
+
+test "a count that was cut short says so, and a search that was isn't called impossible" {
+  plan = Plan.new(rules_of("star-6"), [])
+  expect surveyed(plan, 5, 1_000_000).contains("\n   26  5 or more\n")
+  expect surveyed(plan, 5, 1)
+    == "Undecided, so try a higher --effort: 26\nNo other total is possible.\n"
+}
