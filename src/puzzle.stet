@@ -1,0 +1,71 @@
+// Turns an answer into a puzzle, by blanking circles for as long as one completion is left.
+import random { Rng }
+import ./rules { Rules, is_answer }
+import ./solver { completes }
+
+// How many wrong guesses a pupil may have to follow up, for each circle of the figure.
+pub table Level | wrong_guesses: Size {
+  easy          | 0
+  medium        | 1
+  hard          | 20
+}
+
+// A circle stays filled if it would take more wrong guesses than this to rule out other totals.
+const patience_for_other_totals = 3000
+
+// The order in which circles are blanked decides how many stay, so the best of several is kept.
+const attempts = 8
+
+spec fn has_no_other_completion(rules: Rules, clues: [Int?], answer: [Int]) -> Bool {
+  every other: List<Int>, total: Int {
+    if is_answer(rules, other, total) and completes(other, clues) { other == answer }
+  }
+}
+
+pub type Puzzle {
+  pub readonly rules: Rules,
+  pub readonly total: Int,
+  pub readonly answer: List<Int>,
+  pub readonly clues: List<Int?>,  // The starting number in each circle, or none for a blank.
+}
+  claim is_answer(@rules, @answer, @total) and completes(@answer, @clues)
+  claim has_no_other_completion(@rules, @clues, @answer)
+
+pub fn Puzzle.new(rules: Rules, answer: [Int], total: Int, level: Level, edit rng: Rng) -> Puzzle {
+  require rules.accepts(answer, total)
+  claim result.rules == rules and result.answer == answer and result.total == total
+
+  filled = Puzzle { rules, total, answer, clues: answer.map(number => some(number)) }
+  var best = filled
+  for _ in 0..attempts {
+    var order: List<Size> = List.filled_by(answer.size, circle => circle), attempt = filled
+    rng.shuffle(edit order)
+    for circle in order { attempt.blank_if_fair(circle, level) }
+    if attempt.clue_count() < best.clue_count() { best = attempt }
+  }
+
+  best
+}
+
+fn Puzzle.blank_if_fair(edit self, circle: Size, level: Level) {
+  claim @rules == old @rules and @answer == old @answer and @total == old @total
+
+  if @clue_count() == 1 { return }
+  var fewer = @clues
+  fewer[circle] = none
+  var patience: Size = level.wrong_guesses * fewer.size
+  if not solver.rules_out_others(@rules, @answer, fewer, @total, edit patience) { return }
+  patience = patience_for_other_totals
+  if solver.rules_out_others(@rules, @answer, fewer, none, edit patience) { @clues = fewer }
+}
+
+pub fn Puzzle.clue_count(self) -> Int { @clues.count(clue => clue is not none) }
+
+// The numbers that are left to place, in the order of the supplied ones.
+pub fn Puzzle.bank(self) -> List<Int> {
+  // Each supplied number is either filled in or in the bank, and the bank has nothing else.
+  claim every number in @rules.numbers { result.has(number) != @clues.has(number) }
+  claim every number in result { @rules.numbers.has(number) }
+
+  @rules.numbers.filter(number => not @clues.has(number))
+}

@@ -1,0 +1,41 @@
+import ./brute_force { all_answers, random_rules, total_of }
+import ./samples { rules_of }
+
+const star_answer: List<Int> = [2, 10, 8, 5, 11, 6, 9, 7, 4, 3, 12, 1]
+
+// Fills any line that has one blank, by subtraction, or else the last circle from the bank.
+fn yields_to_subtraction(puzzle: Puzzle) -> Bool {
+  var is_filled = puzzle.clues.map(clue => clue is not none)
+  while puzzle.rules.lines.first_where(line => line.count(at => not is_filled[at]) == 1)
+      is some(line) {
+    for circle in line { is_filled[circle] = true }
+  }
+
+  is_filled.count(each => not each) <= 1
+}
+
+test "a puzzle has one completion among all orders of the numbers" (seed: Int, level: Level) {
+  rules = random_rules(seed)
+  answers = all_answers(rules)
+  var rng = random.new(seed)
+  answer = rng.choice(answers) else return
+  puzzle = Puzzle.new(rules, answer, total_of(rules, answer), level, edit rng)
+
+  completions = answers.filter(other => {
+    List.filled_by(other.size, at => (puzzle.clues[at] else other[at])) == other
+  })
+
+  expect completions == [answer]
+  expect (puzzle.clues.filter_map(clue => clue) + puzzle.bank()).sorted() == rules.numbers
+  expect 1 <= puzzle.clue_count() < answer.size
+  if level is :easy { expect yields_to_subtraction(puzzle) }
+}
+
+test "a harder star starts with fewer numbers" {
+  var rng = random.new(1)
+  puzzles = Level.all.map(level => Puzzle.new(rules_of("star-6"), star_answer, 26, level, edit rng))
+
+  // Subtraction can fill five circles at most, since the fifth completes two lines.
+  expect puzzles.map(puzzle => puzzle.clue_count()) == [7, 5, 3]
+  expect puzzles.map(puzzle => yields_to_subtraction(puzzle)) == [true, false, false]
+}
