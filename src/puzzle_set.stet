@@ -1,0 +1,106 @@
+// Gathers puzzles whose answers are all different, however they're turned or reflected.
+import random
+import ./plan { Plan }
+import ./puzzle { Level, Puzzle }
+import ./rules { Rules }
+import ./search
+import ./symmetry { Symmetry }
+
+spec fn matches_under(move: [Size], a: [Int], b: [Int]) -> Bool {
+  every circle in 0..move.size { a.get(circle) == b.get(move[circle]) }
+}
+
+spec fn is_copy(a: [Int], b: [Int], symmetries: [Symmetry]) -> Bool {
+  any move in symmetries { matches_under(move, a, b) }
+}
+
+pub type PuzzleSet {
+  pub readonly rules: Rules,
+  pub readonly symmetries: List<Symmetry>,
+  pub readonly puzzles: List<Puzzle> = [],
+}
+  claim every each in @puzzles { each.rules == @rules }
+  claim every i in 0..@puzzles.size, j in 0..@puzzles.size {
+    i == j or not is_copy(@puzzles[i].answer, @puzzles[j].answer, @symmetries)
+  }
+
+// Returns false, and adds nothing, if the puzzle's answer is a copy of one that's in the set.
+fn PuzzleSet.add(edit self, take new: Puzzle) -> Bool {
+  require new.rules == @rules
+  claim @rules == old @rules and @symmetries == old @symmetries
+  claim @puzzles == if result { old @puzzles + [old new] } else { old @puzzles }
+
+  for earlier in @puzzles {
+    if turns_into(earlier.answer, new.answer, @symmetries) { return false }
+    if turns_into(new.answer, earlier.answer, @symmetries) { return false }
+  }
+
+  @puzzles.push(new)
+  true
+}
+
+fn turns_into(a: [Int], b: [Int], symmetries: [Symmetry]) -> Bool {
+  claim result == is_copy(a, b, symmetries)
+
+  symmetries.any(move => is_moved_by(move, a, b))
+}
+
+fn is_moved_by(move: [Size], a: [Int], b: [Int]) -> Bool {
+  claim result == matches_under(move, a, b)
+
+  for circle, landing in move {
+    if a[circle] != b[landing] { return false }
+  }
+
+  true
+}
+
+// `effort` is how long to look for each new answer.
+pub data Request { totals: List<Int>, count: Size, level: Level, seed: Int, effort: Int }
+
+// If it's certain, there are no more different answers than were found.
+pub data TooFew { found: Size, is_certain: Bool }
+
+// The totals take turns, so that a set has as many of them as it can.
+pub fn make(rules: Rules, symmetries: [Symmetry], request: Request) -> PuzzleSet {
+  claim if succeeds { result.puzzles.size == request.count }
+  claim if succeeds { result.rules == rules and result.symmetries == symmetries }
+
+  // With the symmetries, the plan would always put the small numbers in the same places.
+  plan = Plan.new(rules, [])
+  var set = PuzzleSet { rules, symmetries }, taken = Set<List<Int>>()
+  var rng = random.new(request.seed), open = request.totals
+  rng.shuffle(edit open)
+
+  var left = request.effort, turn = search.first_turn, next = 0, size_last_round = 0
+  while set.puzzles.size < request.count {
+    if open.is_empty() or left <= 0 {
+      fail TooFew { found: set.puzzles.size, is_certain: open.is_empty() }
+    }
+
+    if next >= open.size {
+      if set.puzzles.size == size_last_round { turn = search.next_turn(turn) }
+      size_last_round = set.puzzles.size
+      next = 0
+    }
+
+    var fresh: List<Int>? = none
+    ending = search.take_turn(plan, open[next], turn, edit rng, edit left, answer => {
+      if not taken.has(answer) { fresh = answer }
+      fresh is not none
+    })
+
+    if fresh is some(answer) {
+      for move in symmetries { taken.add(symmetry.apply(move, answer)) }
+      if not set.add(Puzzle.new(rules, answer, open[next], request.level, edit rng)) {
+        panic("the search found a copy of an answer that's taken")
+      }
+
+      left = request.effort
+    }
+
+    if ending is :exhausted { _ = open.remove(next) } else { next += 1 }
+  }
+
+  set
+}

@@ -1,0 +1,59 @@
+import ./samples { figure_of, rules_of }
+import ./totals
+
+fn set_of(name: Str, count: Size, seed: Int = 1, effort: Int = 100_000_000) -> PuzzleSet {
+  rules = rules_of(name)
+  request = Request {
+    totals: totals.candidates(Plan.new(rules, [])),
+    count,
+    level: :easy,
+    seed,
+    effort,
+  }
+
+  make(rules, symmetry.find_all(figure_of(name)), request)
+}
+
+// Reads the answer's numbers around the edge of the figure, from its least number, in the direction
+// that gives the lesser list. So it's the same for turned and reflected copies, and for no others.
+fn necklace(answer: [Int], edge: [Size]) -> List<Int> {
+  var readings = List<List<Int>>()
+  for start in 0..edge.size {
+    readings.push(List.filled_by(edge.size, step => answer[edge[(start + step) % edge.size]]))
+    readings.push(readings[readings.size - 1].reversed())
+  }
+
+  readings.min() else panic("an edge has circles")
+}
+
+test "a set can have every different answer, and no more" (seed: u8) {
+  // A wheel with 1 to 7 has three hubs, each with 48 answers in 12 positions.
+  wheels = set_of("wheel-6", 12, seed).puzzles
+  expect Set.of(wheels.map(each => necklace(each.answer, [0, 1, 2, 3, 4, 5]))).size == 12
+  expect set_of("wheel-6", 13, seed) fails TooFew { found: 12, is_certain: true }
+
+  triangles = set_of("triangle-3", 4, seed).puzzles
+  expect triangles.map(each => each.total).sorted() == [9, 10, 11, 12]
+  expect set_of("triangle-3", 5, seed) fails TooFew { found: 4, is_certain: true }
+}
+
+test "all 80 six-pointed stars differ around their tips" {
+  stars = set_of("star-6", 80).puzzles
+  edge: List<Size> = [0, 6, 1, 7, 2, 8, 3, 9, 4, 10, 5, 11]
+  expect Set.of(stars.map(each => necklace(each.answer, edge))).size == 80
+}
+
+test "a set spreads over the totals" {
+  expect set_of("triangle-4", 5).puzzles.map(each => each.total).sorted() == [17, 19, 20, 21, 23]
+}
+
+test "a search that gives up doesn't say that there are no answers" {
+  expect set_of("star-5", 1) fails TooFew { found: 0, is_certain: true }
+  expect set_of("star-6", 1, effort: 5) fails TooFew { found: 0, is_certain: false }
+}
+
+test "a turned or reflected answer isn't added" {
+  var set = set_of("star-6", 1), rng = random.new(1)
+  copied = symmetry.apply(set.symmetries[each(0..12)], set.puzzles[0].answer)
+  expect not set.add(Puzzle.new(set.rules, copied, 26, :easy, edit rng))
+}
