@@ -55,3 +55,5 @@ pub fn Bounds.around(points: [Point]) -> Bounds {
 }
 
 pub fn Bounds.longer_side(self) -> F64 { (@high - @low).max_abs_component() }
+
+pub fn Bounds.middle(self) -> Point { @low.mix(@high, 0.5) }

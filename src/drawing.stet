@@ -1,0 +1,119 @@
+// Draws a figure with numbers in its circles, as SVG. Lengths on paper are in millimeters, and
+// there y grows downward.
+import markup
+import vectors { vec2 }
+import ./geometry { Bounds, Point, distance }
+import ./outline { Outline }
+
+pub const ink = "#22303c"
+const answer_ink = "#c0262d"
+
+// Colors tell apart lines that bend or meet end to end. All of them print clearly in gray.
+const line_colors: List<Text> = [
+  "#2f7fc1", "#e08a1e", "#3a9b5c", "#9460b8", "#d9566b", "#1f9fa8", "#9a7446", "#66758a",
+]
+
+pub type Entry = blank | given(Text) | found(Text)
+
+pub fn mm(length: F64) -> Text { length.to_fixed(2).without_trailing_zeros() }
+
+// About how wide a text is, for each millimeter of font size. It errs on the wide side.
+pub fn width_of(text: Str) -> F64 { 0.6 * F64(text.char_count()) }
+
+// Text that's centered on a point, and made smaller if it would be wider than `room`.
+pub fn label(
+  text: Str,
+  at: Point,
+  size: F64,
+  room: F64,
+  color: Str,
+  weight: Str = "normal",
+) -> Html {
+  fitted = min(size, room / width_of(text))
+  """
+    <text x="{mm(at.x)}" y="{mm(at.y + 0.36 * fitted)}" font-size="{mm(fitted)}" text-anchor="middle" font-weight="{weight}" fill="{color}">{text}</text>
+
+    """
+}
+
+// A round figure, such as a star or a wheel, stands on a pale disc through its outermost circles.
+type Disc { center: Point, radius: F64 }
+
+fn disc_behind(outline: Outline) -> Disc? {
+  var center = vec2(0.0, 0.0)
+  for point in outline.centers {
+    center = center + point.scale(1.0 / F64(outline.centers.size))
+  }
+
+  distances = outline.centers.map(point => distance(point, center))
+  radius = try distances.max_by(each => each)
+  if distances.count(each => each > 0.99 * radius) >= 5 { Disc { center, radius } } else { none }
+}
+
+// All that the picture covers, in the figure's own units.
+fn extent(outline: Outline) -> Bounds {
+  var points = outline.centers + outline.courses.flat_map(course => course)
+  if disc_behind(outline) is some(disc) {
+    corner = vec2(disc.radius, disc.radius)
+    points.extend([disc.center - corner, disc.center + corner])
+  }
+
+  inner = Bounds.around(points)
+  margin = vec2(outline.radius, outline.radius)
+  Bounds { low: inner.low - margin, high: inner.high + margin }
+}
+
+// How many millimeters each of the figure's units gets, in a space of this size.
+pub fn scale_for(outline: Outline, space: Point) -> F64 {
+  covered = extent(outline)
+  size = covered.high - covered.low
+  min(space.x / size.x, space.y / size.y)
+}
+
+// Draws the figure as large as it fits, in the middle of the area.
+pub fn figure(outline: Outline, entries: [Entry], area: Bounds) -> Html {
+  scale = scale_for(outline, area.high - area.low)
+  covered = extent(outline)
+  stretch = vec2(scale, -scale)
+  origin = area.middle() - covered.middle().times(stretch)
+  radius = outline.radius * scale
+
+  var parts = List<Html>()
+  if disc_behind(outline) is some(disc) {
+    center = origin + disc.center.times(stretch)
+    parts.push("""
+      <circle cx="{mm(center.x)}" cy="{mm(center.y)}" r="{mm(disc.radius * scale)}" fill="#eef3f8"/>
+
+      """)
+  }
+
+  for index, course in outline.courses {
+    on_paper = course.map(point => origin + point.times(stretch))
+    points = on_paper.map(point => "{mm(point.x)},{mm(point.y)}").join(" ")
+    parts.push("""
+      <polyline points="{points}" fill="none" stroke="{line_colors[index % line_colors.size]}" stroke-width="{mm(0.2 * radius)}" stroke-linejoin="round"/>
+
+      """)
+  }
+
+  for index, center in outline.centers {
+    parts.push(circle(origin + center.times(stretch), radius, entries[index]))
+  }
+
+  "{parts}"
+}
+
+fn circle(center: Point, radius: F64, entry: Entry) -> Html {
+  (size, room) = (1.05 * radius, 1.7 * radius)
+  number: Html = match entry {
+    :blank => ""
+    :given(text) => label(text, center, size, room, ink, "bold")
+    :found(text) => label(text, center, size, room, answer_ink)
+  }
+
+  fill = if entry is :given(_) { "#ffe9a8" } else { "#ffffff" }
+  """
+    <circle cx="{mm(center.x)}" cy="{mm(center.y)}" r="{mm(radius)}" fill="{fill}" stroke="{ink}" stroke-width="{mm(0.075 * radius)}"/>
+    {number}
+    """
+}

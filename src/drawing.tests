@@ -1,0 +1,27 @@
+import ./samples { figure_of }
+
+fn drawn(description: Str, entries: [Entry]) -> Text {
+  area = Bounds { low: vec2(10.0, 10.0), high: vec2(110.0, 132.0) }
+  figure(Outline.of(figure_of(description)), entries, area).xml()
+}
+
+test "the figure fills its area, the right way up, with each number in its own circle" {
+  svg = drawn("around A C radius 5\nline A B C", [:given("7"), :found("<2"), :blank])
+  rows = svg.lines()
+  expect rows.size == 6
+  expect rows[0].starts_with(`<polyline points="60,21 60,71 60,121"`)
+  expect rows[1].starts_with(`<circle cx="60" cy="21" r="11" fill="#ffe9a8"`)
+  expect rows[2].starts_with(`<text x="60" y="25.16"`) and rows[2].ends_with(">7</text>")
+  expect rows[3].starts_with(`<circle cx="60" cy="121" r="11" fill="#ffffff"`)
+  expect rows[4].starts_with(`<text x="60" y="125.16"`) and rows[4].ends_with(">&lt;2</text>")
+  expect rows[5].starts_with(`<circle cx="60" cy="71"`)
+}
+
+test "a wheel stands on a disc, and a triangle doesn't" {
+  expect drawn("wheel-6", List.filled(7, Entry.blank)).count("<circle") == 8
+  expect drawn("triangle-3", List.filled(6, Entry.blank)).count("<circle") == 6
+}
+
+test "a long number shrinks to fit" {
+  expect label("1234567890", vec2(0.0, 0.0), 5.0, 12.0, ink).text().contains(`font-size="2"`)
+}
