@@ -5,9 +5,13 @@ import ./description { Description }
 import ./mistake { Mistake, mistake }
 import ./numbers { Notation }
 import ./outline { Outline }
+import ./pages { Design, Paper, PerPage }
 import ./plan { Plan }
 import ./presets
+import ./puzzle { Level }
+import ./puzzle_set { Request, TooFew }
 import ./rules { Rules }
+import ./saving
 import ./symmetry { Symmetry }
 import ./totals
 
@@ -17,11 +21,26 @@ const effort_unit = 50_000_000
 // Makes equal-sum puzzles on stars, wheels and any other figure of circles and lines. FIGURE is a
 // file that describes one, or a ready-made one such as star-6, wheel-8 or triangle-4.
 type Command =
+  | make(figure: cli.File, MakeOptions)  // save puzzles and their keys as SVG pages
   | totals(figure: cli.File, TotalsOptions)  // list the possible line totals
   | describe(figure: Text)  // print a ready-made figure's description, to start your own from
 
+data MakeOptions {
+  out: cli.File,           // the folder for the pages
+  numbers: Text?,          // the numbers to place, such as 1-12 or "2-8 by 2, 11"
+  count: Positive = 4,     // how many puzzles to make
+  total: Text?,            // use this line total alone, and not a mix of the possible ones
+  level: Level = :medium,  // an easy puzzle needs no guessing
+  per_page: PerPage?,      // 1, 2, 4 or 6, in place of as many as leave room to write
+  paper: Paper = :a4,
+  seed: Size?,            // make this set again, by the number at the foot of its pages
+  replace: Bool,          // remove an earlier set's pages from the folder
+  effort: Positive = 10,  // how long to search for each answer, roughly in seconds
+}
+
 data TotalsOptions {
   numbers: Text?,             // the numbers to place, such as 1-12 or "2-8 by 2, 11"
+  total: Text?,               // try this line total alone
   count_to: Positive = 1000,  // stop counting a total's answers here
   effort: Positive = 10,      // how long to search, roughly in seconds
 }
@@ -29,7 +48,17 @@ data TotalsOptions {
 type Positive = Int where 1 <= it <= 1_000_000
 
 Command is cli.Cli
-TotalsOptions is cli.Cli { numbers as "--numbers LIST" }
+
+MakeOptions is cli.Cli {
+  out as "-o --out FOLDER",
+  numbers as "--numbers LIST",
+  count as "-n --count",
+  total as "--total NUMBER",
+  level as "--level",
+  paper as "--paper"
+}
+
+TotalsOptions is cli.Cli { numbers as "--numbers LIST", total as "--total NUMBER" }
 
 // A figure and its numbers, read and checked.
 type Subject {
@@ -59,15 +88,60 @@ fn read_subject(figure: cli.File, chosen_numbers: Text?) -> Subject {
   }
 }
 
+fn Subject.totals_to_try(self, plan: Plan, chosen: Text?) -> List<Int> {
+  word = chosen else return totals.candidates(plan)
+  if @notation.read_total(word) is some(total) { [total] } else { [] }
+}
+
+fn make(figure: cli.File, options: MakeOptions) {
+  subject = read_subject(figure, options.numbers)
+  request = Request {
+    totals: subject.totals_to_try(Plan.new(subject.rules, []), options.total),
+    count: options.count,
+    level: options.level,
+    seed: options.seed else Random.below(1_000_000),
+    effort: options.effort * effort_unit,
+  }
+
+  set = puzzle_set.make(subject.rules, subject.symmetries, request)
+  design = Design {
+    title: subject.title,
+    footer: "Set {request.seed} · {request.level.name}",
+    outline: subject.outline,
+    notation: subject.notation,
+    paper: options.paper,
+  }
+
+  rendered = pages.render(design, set.puzzles, options.per_page)
+  saving.save(options.out.path(), rendered, options.replace)
+
+  puzzles = set.puzzles.size.with_noun("puzzle", "puzzles")
+  sheets = rendered.size.with_noun("page", "pages")
+  io.write_stdout(
+    "Saved set {request.seed} in {options.out.text()}: {puzzles} on {sheets}, with keys\n"
+  )
+}
+
+fn explain(shortage: TooFew) -> Text {
+  answers = shortage.found.with_noun("answer", "answers")
+  match (shortage.is_certain, shortage.found) {
+    (true, 0) => "there's no answer, so try other numbers or see `magic totals`"
+    (true, _) =>
+      "the figure has only {answers}, not counting turns and reflections, so lower --count"
+    (false, _) => "the search gave up after finding {answers}, so try a higher --effort"
+  }
+}
+
 fn list_totals(figure: cli.File, options: TotalsOptions) {
   subject = read_subject(figure, options.numbers)
   plan = Plan.new(subject.rules, subject.symmetries)
-  tallies =
-    totals.survey(plan, totals.candidates(plan), options.count_to, options.effort * effort_unit)
+  choices = subject.totals_to_try(plan, options.total)
+  tallies = totals.survey(plan, choices, options.count_to, options.effort * effort_unit)
   circles = subject.rules.numbers.size.with_noun("circle", "circles")
   lines = subject.rules.lines.size.with_noun("line", "lines")
   symmetries = subject.symmetries.size.with_noun("symmetry", "symmetries")
-  io.write_stdout("{circles}, {lines}, {symmetries}\n{totals.report(tallies, subject.notation)}")
+  findings = totals.report(tallies, subject.notation, tried_all: options.total is none)
+  io.write_stdout("{circles}, {lines}, {symmetries}\n{findings}")
 }
 
 fn describe(name: Str) {
@@ -78,6 +152,7 @@ fn describe(name: Str) {
 
 fn run(command: Command) {
   match command {
+    :make(figure, options) => make(figure, options)
     :totals(figure, options) => list_totals(figure, options)
     :describe(name) => describe(name)
   }
@@ -91,6 +166,7 @@ fn main() -> u8 {
   command = cli.read<Command>("magic") catch e { return cli.report(e) }
   run(command) catch e {
     return match e {
+      TooFew(shortage) => report(1, explain(shortage))
       Mistake(found) => report(2, found.message)
       io.Error(failure) => report(3, failure.unquoted())
     }

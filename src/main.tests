@@ -1,5 +1,5 @@
 // These tests run the real main on a simulated machine.
-import server/scenarios { CommandResult, run_command, write_file }
+import server/scenarios { CommandResult, check_concurrent, read_file, run_command, write_file }
 
 fn with_tool(scene: fn()) { scenarios.run(main, autostart: false, scene) }
 
@@ -53,5 +53,67 @@ test "totals reads a figure and its numbers from a file" with scenarios {
     write_file("bad", "line A")
     expect run_command("totals bad") == refusal(2, "bad: row 1: a line needs at least two circles")
     expect run_command("totals nowhere") == refusal(2, "nowhere: no such file or folder")
+  })
+}
+
+test "totals says nothing of other totals when it's asked about one" with scenarios {
+  with_tool(() => {
+    expect run_command("totals triangle-4 --total 20").stdout.ends_with("reflections\n   20  48\n")
+    expect run_command("totals triangle-4 --total {each("18", "20.5")}").stdout
+      == "9 circles, 3 lines, 6 symmetries\nThat total isn't possible.\n"
+  })
+}
+
+test "make saves puzzles and keys, and the set's number makes them again" with scenarios {
+  with_tool(() => {
+    said = run_command("make triangle-4 -n 5 --total 20 -o a").stdout
+    seed = said.words().get(2) else panic("it names the set")
+    expect said == "Saved set {seed} in a: 5 puzzles on 2 pages, with keys\n"
+    expect read_file("a/puzzles-1.svg")?.count("Every line adds up to 20<") == 4
+
+    expect run_command("make triangle-4 -n 5 --total 20 -o b --seed {seed}").exit_code == 0
+    for name in ["puzzles-1", "puzzles-2", "key-1", "key-2"] {
+      expect read_file("a/{name}.svg") is some(svg) and read_file("b/{name}.svg") == svg
+    }
+  })
+}
+
+test "make saves nothing if there are too few answers" with scenarios {
+  with_tool(() => {
+    expect run_command("make triangle-3 -n 5 -o a") == refusal(
+      1,
+      "the figure has only 4 answers, not counting turns and reflections, so lower --count",
+    )
+    expect run_command("make triangle-4 --total 18 -o a")
+      == refusal(1, "there's no answer, so try other numbers or see `magic totals`")
+    expect read_file("a/key-1.svg") is none
+  })
+}
+
+test "an earlier set is replaced only on request, and then none of it is left" with scenarios {
+  with_tool(() => {
+    expect run_command("make triangle-3 --per-page 2 -o a").exit_code == 0
+    write_file("a/key-notes.svg", "mine")
+    before = read_file("a/key-1.svg")
+    expect run_command("make wheel-6 -o a")
+      == refusal(2, "the folder already has key-1.svg, so choose another --out or add --replace")
+    expect read_file("a/key-1.svg") == before
+
+    expect run_command("make wheel-6 -o a --replace").exit_code == 0
+    expect read_file("a/key-1.svg")?.contains("Magic Wheel") == true
+    expect read_file("a/puzzles-2.svg") is none and read_file("a/key-2.svg") is none
+    expect read_file("a/key-notes.svg") == "mine"
+  })
+}
+
+test "two runs at once don't mix their sets" with scenarios {
+  command = "make triangle-3 -n 2 --per-page 1 -o a {each("", "--replace ")}--seed"
+  with_tool(() => check_concurrent("{command} 1", "{command} 2"))
+}
+
+test "a folder that can't be made is reported" with scenarios {
+  with_tool(() => {
+    write_file("a", "")
+    expect run_command("make triangle-3 -o a").exit_code == 3
   })
 }

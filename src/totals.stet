@@ -61,7 +61,8 @@ pub fn survey(plan: Plan, totals: [Int], enough: Size, effort: Int) -> List<Tall
 
 fn Tally.is_open(self, enough: Size) -> Bool { not @is_complete and @found < enough }
 
-pub fn report(tallies: [Tally], notation: Notation) -> Text {
+// Unless `tried_all`, the tallies are for one chosen total.
+pub fn report(tallies: [Tally], notation: Notation, tried_all: Bool = true) -> Text {
   var text = ""
   possible = tallies.filter(tally => tally.found > 0)
   if not possible.is_empty() {
@@ -77,6 +78,10 @@ pub fn report(tallies: [Tally], notation: Notation) -> Text {
   if not undecided.is_empty() {
     listed = undecided.map(tally => notation.write(tally.total)).join(", ")
     text.add("Undecided, so try a higher --effort: {listed}\n")
+  }
+
+  if not tried_all {
+    return if text.is_empty() { "That total isn't possible.\n" } else { text }
   }
 
   text + if text.is_empty() { "No total is possible.\n" } else { "No other total is possible.\n" }
