@@ -12,7 +12,7 @@ const touching = 0.15
 pub fn Outline.of(figure: Figure) -> Outline {
   centers = figure.centers()
   gap = least_gap(figure)
-  var radius = min(0.39 * gap, 0.11 * Bounds.around(centers).longer_side())
+  var radius = min(0.34 * gap, 0.11 * Bounds.around(centers).longer_side())
   var courses = List<List<Point>>(), uses = Map<(Size, Size), Int>()
   for line in figure.lines {
     course = round_course(line, centers, gap) else straight_course(line, centers, edit uses)
@@ -71,8 +71,9 @@ fn round_course(line: Line, centers: [Point], gap: F64) -> List<Point>? {
   radius = distance(middle, own[0])
   if radius > Bounds.around(centers).longer_side() { return none }
   for circle, center in centers {
-    is_touched = (distance(middle, center) - radius).abs() < touching * gap
-    if is_touched != line.circles.has(circle) { return none }
+    miss = (distance(middle, center) - radius).abs() / gap
+    fits = if line.circles.has(circle) { miss < touching / 2.0 } else { miss > 2.0 * touching }
+    if not fits { return none }
   }
 
   List.filled_by(121, step => middle + on_dial(radius, 3.0 * F64(step)))
