@@ -117,7 +117,7 @@ test "the printed pages of ready-made figures keep every rule" with scenarios {
   })
 }
 
-test "a figure of any shape is printed fairly, or refused for a true reason" (seed: Int)
+test "a figure of any shape is printed fairly, or refused with a reason" (seed: Int)
     with scenarios {
   var rng = random.new(seed), text = ""
   count = 4 + rng.below(3)
@@ -127,10 +127,11 @@ test "a figure of any shape is printed fairly, or refused for a true reason" (se
   }
 
   // The first two lines take in every circle.
-  var lines: List<List<Size>> = [copy circles[..3], copy circles[count - 3..]]
-  if rng.chance(0.5) { lines.push(rng.sample(circles, 3)) }
+  joint = 1 + rng.below(count - 2)
+  var lines: List<List<Size>> = [copy circles[..joint + 1], copy circles[joint..]]
+  for _ in 0..rng.below(3) { lines.push(rng.sample(circles, 2 + rng.below(3))) }
   for line in lines {
-    keyword = if rng.chance(0.3) { "ring" } else { "line" }
+    keyword = if line.size > 2 and rng.chance(0.3) { "ring" } else { "line" }
     text.add("{keyword} {line.map(circle => "{circle}").join(" ")}\n")
   }
 
