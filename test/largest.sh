@@ -1,0 +1,36 @@
+#!/bin/sh
+# Runs the built program, $PROGRAM, on the largest ready-made figures, sets and numbers.
+set -eu
+
+for figure in star-16 wheel-32 triangle-12; do
+  "$PROGRAM" totals $figure > totals
+  grep -q '1,000 or more' totals
+  if grep Undecided totals; then exit 1; fi
+
+  "$PROGRAM" make $figure --level hard --paper letter --seed 1 -o $figure
+  test "$(cat $figure/puzzles-*.svg | grep -c 'adds up to')" = 4
+  test "$(cat $figure/key-*.svg | grep -c 'adds up to')" = 4
+done
+
+# These are the published counts for stars of eight and nine points.
+"$PROGRAM" totals star-9 --count-to 1000000 | grep -qx '   38  3,014'
+"$PROGRAM" make star-8 -n 112 --per-page 4 --seed 1 -o all
+test -s all/puzzles-01.svg
+test -s all/key-28.svg
+
+code=0
+"$PROGRAM" make star-8 -n 113 --seed 1 -o more 2> err || code=$?
+test $code = 1
+grep -q 'only 112 answers' err
+test ! -e more
+
+"$PROGRAM" make triangle-4 --numbers '-1000000000..1000000000 by 250000000' --seed 1 -o wide
+grep -q '>−1000000000<' wide/key-1.svg
+
+# Powers of two make every sum different.
+powers=1
+for exponent in $(seq 29); do powers="$powers $((1 << exponent))"; done
+code=0
+"$PROGRAM" totals triangle-11 --numbers "$powers" 2> err || code=$?
+test $code = 2
+grep -q 'too many different sums' err
