@@ -14,3 +14,24 @@
 4. No two puzzles in a set have answers that are turns or reflections of each other.
 5. A total is called possible only if it has an answer, and impossible only if it has none.
 6. The picture shows the figure that I described: no line runs through a circle that isn't on it.
+
+## Other rules that a user would notice
+- A symmetry has to take lines to lines, as well as circles to circles. The identity counts as one.
+- A stretched or slanted drawing has the symmetries of the regular one, and so does a sketch whose
+  circles land within about half of the least gap between circles. So any triangle with evenly
+  spaced circles has six. Crossings on a very rough sketch may stray further than that.
+- Every puzzle has at least one starting number, and at least one blank.
+- A set takes the possible totals in turn, in a random order. If there are too few different answers,
+  nothing is saved.
+- Without `--seed`, each run makes a new set. The same seed and options make the same pages.
+- Without `--per-page`, a page has the most of 4, 2 or 1 puzzles that keeps circles 9 mm across.
+  Circles under 4 mm across are refused.
+- A figure is refused if a circle is on no line, two circles are in one place, or a line runs through
+  a circle that isn't on it. Lines that join the same two circles bow apart.
+- Numbers, counted in their common denominator, are at most a billion in size, and so is that
+  denominator. Coordinates are at most a million in size.
+- If any supplied number is a fraction, all are printed as fractions in lowest terms, such as 7/6.
+- If a line's numbers have millions of different sums, the total has to be given by `--total`.
+- A folder that has pages named puzzles-N.svg or key-N.svg is refused without `--replace`, which
+  removes all such pages first. Other files are left alone.
+- A ready-made name wins over a file of that name, which can be given as `./star-6`.
