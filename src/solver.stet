@@ -52,8 +52,6 @@ pub fn rules_out_others(
   circle = next_blank(rules, board) else return true
   var next = copy board
   for at, number in rules.numbers {
-    invariant next.size == board.size
-    invariant every i in 0..board.size { i == circle or next[i] == board[i] }
     invariant every other: List<Int>, total: Int {
       if solves(rules, board, told, other, total) and rules.numbers[..at].has(other[circle]) {
         other == answer
@@ -76,13 +74,7 @@ fn total_if_full(line: [Size], board: [Int?]) -> Int? {
   }
 
   var sum = 0
-  for at, circle in line {
-    invariant every other: List<Int> {
-      if completes(other, board) { line_total(line[..at], other) == sum }
-    }
-
-    sum += try board[circle]
-  }
+  for circle in line { sum += try board[circle] }
 
   sum
 }
