@@ -16,7 +16,8 @@
 6. The picture shows the figure that I described: no line runs through a circle that isn't on it.
 
 ## Other rules that a user would notice
-- A symmetry has to take lines to lines, as well as circles to circles. The identity counts as one.
+- A symmetry has to take lines to lines, as well as circles to circles. A line is matched by the
+  circles that it joins, and not by how it bends. Leaving the figure as it is counts as a symmetry.
 - A stretched or slanted drawing has the symmetries of the regular one, and so does a sketch whose
   circles land within about half of the least gap between circles. So any triangle with evenly
   spaced circles has six. Crossings on a very rough sketch may stray further than that.
