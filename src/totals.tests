@@ -1,6 +1,6 @@
-import ./brute_force { all_answers, random_rules, total_of }
+import ./brute_force { all_answers, answer_counts, larger_rules, random_rules, total_of }
 import ./numbers
-import ./samples { figure_of, rules_of }
+import ./samples { figure_of, rules_of, square }
 import ./symmetry
 
 fn surveyed(plan: Plan, enough: Size, effort: Int) -> Text {
@@ -25,6 +25,34 @@ test "each answer is counted once for all of its turns and reflections" {
   plan = Plan.new(rules_of(name), symmetries)
   tallies = survey(plan, candidates(plan), 10_000, 1_000_000_000)
   expect tallies.sum(tally => tally.found) * symmetries.size == all_answers(plan.rules).size
+}
+
+// Each count is multiplied by `copies`.
+fn full_counts(plan: Plan, copies: Int) -> Map<Int, Int> {
+  tallies = survey(plan, candidates(plan), 1_000_000, 1_000_000_000)
+  expect tallies.all(tally => tally.is_complete)
+  Map.of(tallies.filter(tally => tally.found > 0), tally => (tally.total, tally.found * copies))
+}
+
+test "figures of up to eleven circles and nine lines have the model's totals and counts" (
+  seed: Int,
+) {
+  set_time_limit(120s)
+  rules = larger_rules(seed)
+  expected = answer_counts(rules)
+  expect not expected.is_empty()
+  expect full_counts(Plan.new(rules, []), 1) == expected
+}
+
+test "leaving out turned copies loses no total of a classic figure, with any numbers" (seed: Int) {
+  set_time_limit(120s)
+  var rng = random.new(seed)
+  names: List<Text> = ["star-5", "wheel-8", "triangle-4", square(3)]
+  figure = figure_of(rng.choice(names) else panic("there are some"))
+  count = figure.circles.size
+  rules = figure.rules(rng.sample(List.filled_by(count + 2, at => at - 3), count).sorted())
+  symmetries = symmetry.find_all(figure)
+  expect full_counts(Plan.new(rules, symmetries), symmetries.size) == answer_counts(rules)
 }
 
 test "a count that was cut short says so, and a search that was isn't called impossible" {
