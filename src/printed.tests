@@ -1,13 +1,17 @@
 // Reads the saved pages back as a pupil would see them, and checks the spec's rules from the
-// picture alone, by trying every order of the numbers.
+// picture alone, by the slow model.
 import random
 import server/scenarios { read_file, run_command, write_file }
-import ./brute_force { all_answers, total_of }
+import ./brute_force { all_answers, all_completions, total_of }
 import ./main
 import ./rules { Rules }
+import ./samples { figure_of }
 
-type Spot { x: F64, y: F64, radius: F64, number: Int? = none }
-type Card { total: Int, spots: List<Spot>, lines: List<List<Size>>, bank: List<Int> }
+// Numbers are read as counts of 600ths, which is exact for every fraction and decimal used here.
+const one = 600
+
+type Spot { x: F64, y: F64, radius: F64, is_shaded: Bool, number: Int? = none }
+type Card { label: Int, total: Int, spots: List<Spot>, lines: List<List<Size>>, bank: List<Int> }
 
 fn between(text: Str, start: Str, end: Str) -> Str {
   (_, some(rest)) = text.cut_text(start) else panic("there's no {start}")
@@ -19,6 +23,27 @@ fn attribute(row: Str, name: Str) -> F64 { measure(between(row, " {name}=\"", "\
 
 fn whole(text: Str) -> Int {
   text.replace("−", "-").to_int() else panic("it isn't a number")
+}
+
+fn amount(text: Str) -> Int {
+  (top, bottom) = match (text.cut('/'), text.cut('.')) {
+    ((above, some(below)), _) => (whole(above), whole(below))
+    (_, (units, some(places))) => (whole("{units}{places}"), Int(10).pow(places.size))
+    else => (whole(text), 1)
+  }
+
+  expect top * one % bottom == 0
+  top * one / bottom
+}
+
+fn run_of(first: Int, count: Size, step: Int = one) -> List<Int> {
+  List.filled_by(count, at => first + at * step)
+}
+
+// The number in a row of text, which has to be written at this place.
+fn amount_near(row: Str, x: F64, y: F64, reach: F64) -> Int {
+  expect (attribute(row, "x") - x).hypot(attribute(row, "y") - y) < reach
+  amount(between(row, ">", "<"))
 }
 
 fn passes_through(polyline: Str, spot: Spot) -> Bool {
@@ -47,12 +72,17 @@ fn read_card(svg: Str) -> Card {
         x: attribute(row, "cx"),
         y: attribute(row, "cy"),
         radius: attribute(row, "r"),
+        is_shaded: not row.contains(`fill="#ffffff"`),
       }
 
-      if rows[at + 1].starts_with("<text") { spot.number = whole(between(rows[at + 1], ">", "<")) }
+      if rows[at + 1].starts_with("<text") {
+        spot.number = amount_near(rows[at + 1], spot.x, spot.y, spot.radius / 2.0)
+      }
+
       spots.push(spot)
     } else if row.starts_with("<rect") and row.contains(`rx="1.5"`) {
-      bank.push(whole(between(rows[at + 1], ">", "<")))
+      middle = attribute(row, "x") + attribute(row, "width") / 2.0
+      bank.push(amount_near(rows[at + 1], middle, attribute(row, "y"), attribute(row, "height")))
     }
   }
 
@@ -60,12 +90,21 @@ fn read_card(svg: Str) -> Card {
   lines = rows
     .filter(row => row.starts_with("<polyline"))
     .map(row => circles.filter(circle => passes_through(row, spots[circle])))
-  Card { total: whole(between(svg, "adds up to ", "<")), spots, lines, bank }
+  label = whole(between(between(svg, "<text", "/text>"), ">", "<"))
+  Card { label, total: amount(between(svg, "adds up to ", "<")), spots, lines, bank }
 }
 
-fn read_cards(name: Str) -> List<Card> {
-  svg = read_file("out/{name}-1.svg") else panic("the page wasn't saved")
-  svg.split_text("<g>").list()[1..].map(card => read_card(card))
+fn read_cards(side: Str, count: Int, per_page: Int) -> List<Card> {
+  pages = count.ceil_div(per_page)
+  var cards = List<Card>()
+  for page in 1..=pages {
+    svg = read_file("out/{side}-{page.zero_pad(if pages < 10 { 1 } else { 2 })}.svg")
+      else panic("the page wasn't saved")
+    cards.append(svg.split_text("<g>").list()[1..].map(card => read_card(card)))
+    expect svg.contains(" page {page} of {pages}<") and cards.size == min(page * per_page, count)
+  }
+
+  cards
 }
 
 fn Card.gap(self, a: Int, b: Int) -> F64 {
@@ -85,22 +124,22 @@ fn is_congruent(a: Card, b: Card, numbers: [Int]) -> Bool {
     and a.sets_of_numbers() == b.sets_of_numbers()
 }
 
-fn expect_fair_pages(numbers: [Int], count: Int) -> List<Card> {
-  (puzzles, keys) = (read_cards("puzzles"), read_cards("key"))
-  expect puzzles.size == count and keys.size == count
-  answers = all_answers(Rules { lines: puzzles[0].lines, numbers })
+fn expect_fair_pages(numbers: [Int], count: Int, per_page: Int) -> List<Card> {
+  (puzzles, keys) = (read_cards("puzzles", count, per_page), read_cards("key", count, per_page))
+  rules = Rules { lines: puzzles[0].lines, numbers }
   for index, puzzle in puzzles {
     key = keys[index]
-    expect puzzle.lines == puzzles[0].lines and key.lines == puzzle.lines
-    expect (puzzle.spots.filter_map(spot => spot.number) + puzzle.bank).sorted() == numbers
+    expect puzzle.label == index + 1 and key.label == index + 1
+    expect puzzle.lines == rules.lines and key.lines == rules.lines
 
-    completions = answers.filter(answer => {
-      List.filled_by(answer.size, at => puzzle.spots[at].number else answer[at]) == answer
-    })
+    clues = puzzle.spots.map(spot => spot.number)
+    expect (clues.filter_map(clue => clue) + puzzle.bank).sorted() == numbers
+    expect 1 <= puzzle.bank.size < numbers.size
+    expect key.spots.map(spot => spot.is_shaded) == clues.map(clue => clue is not none)
 
+    completions = all_completions(rules, clues)
     expect completions == [key.spots.filter_map(spot => spot.number)]
-    expect total_of(Rules { lines: key.lines, numbers }, completions[0]) == puzzle.total
-    expect key.total == puzzle.total
+    expect total_of(rules, completions[0]) == puzzle.total and key.total == puzzle.total
     expect keys[..index].all(earlier => not is_congruent(earlier, key, numbers))
   }
 
@@ -113,7 +152,35 @@ test "the printed pages of ready-made figures keep every rule" with scenarios {
   scenarios.run(main.main, autostart: false, () => {
     command = "make {figure} --numbers {numbers} -n {count} --level {level} --per-page 6 -o out"
     expect run_command(command).exit_code == 0
-    _ = expect_fair_pages(List.filled_by(if count == 6 { 7 } else { 6 }, at => at - 3), count)
+    _ = expect_fair_pages(run_of(-3 * one, if count == 6 { 7 } else { 6 }), count, 6)
+  })
+}
+
+// Each of these has more than one page. The first star and the wheel use up all of their answers.
+test "every page keeps every rule, for stars, fractions and decimals too" with scenarios {
+  (figure, written, numbers, count, per_page) = each(
+    ("star-5", "1-6,8-10,12", run_of(one, 6) + run_of(8 * one, 3) + [12 * one], 12, 1),
+    ("star-6", "1/12-1 by 1/12", run_of(one / 12, 12, one / 12), 9, 4),
+    ("star-7", "-0.3..0.35 by 0.05", run_of(-3 * one / 10, 14, one / 20), 3, 2),
+    ("wheel-6", "-1..1 by 1/3", run_of(-one, 7, one / 3), 12, 6),
+    ("triangle-4", "9.5-11.5 by 0.25", run_of(19 * one / 2, 9, one / 4), 7, 6),
+  )
+  level = each("easy", "medium", "hard")
+  scenarios.run(main.main, autostart: false, () => {
+    options = "-n {count} --level {level} --per-page {per_page} -o out"
+    expect run_command("make {figure} --numbers '{written}' {options}").exit_code == 0
+    drawn = expect_fair_pages(numbers, count, per_page)[0].lines
+    expect drawn == figure_of(figure).lines.map(line => line.circles.sorted())
+  })
+}
+
+const rings: [u8] = embed "../examples/rings.txt"
+
+test "round rings are printed through their own circles, and no others" with scenarios {
+  scenarios.run(main.main, autostart: false, () => {
+    write_file("rings", rings)
+    expect run_command("make rings -n 2 --per-page 1 -o out").exit_code == 0
+    expect expect_fair_pages(run_of(one, 18), 2, 1)[0].lines.map(line => line.size) == [6; 6]
   })
 }
 
@@ -135,7 +202,7 @@ test "a figure of any shape is printed fairly, or refused with a reason" (seed: 
     text.add("{keyword} {line.map(circle => "{circle}").join(" ")}\n")
   }
 
-  numbers = List.filled_by(count, at => at + 1)
+  numbers = run_of(one, count)
   scenarios.run(main.main, autostart: false, () => {
     write_file("figure", text)
     ran = run_command("make figure -n 2 --level hard --per-page 2 -o out")
@@ -149,7 +216,7 @@ test "a figure of any shape is printed fairly, or refused with a reason" (seed: 
       expect ran.exit_code == 1 and 1 <= answers.size <= 12
     } else {
       expect ran.exit_code == 0
-      expect expect_fair_pages(numbers, 2)[0].lines == lines.map(line => line.sorted())
+      expect expect_fair_pages(numbers, 2, 2)[0].lines == lines.map(line => line.sorted())
     }
   })
 }
