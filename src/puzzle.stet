@@ -30,21 +30,42 @@ pub type Puzzle {
 }
   claim is_answer(@rules, @answer, @total) and completes(@answer, @clues)
   claim has_no_other_completion(@rules, @clues, @answer)
+  // There's a starting number, and a blank.
+  claim 1 <= @clues.count(clue => clue is not none) < @clues.size
 
 pub fn Puzzle.new(rules: Rules, answer: [Int], total: Int, level: Level, edit rng: Rng) -> Puzzle {
   require rules.accepts(answer, total)
   claim result.rules == rules and result.answer == answer and result.total == total
 
-  filled = Puzzle { rules, total, answer, clues: answer.map(number => some(number)) }
-  var best = filled
-  for _ in 0..attempts {
-    var order: List<Size> = List.filled_by(answer.size, circle => circle), attempt = filled
-    rng.shuffle(edit order)
-    for circle in order { attempt.blank_if_fair(circle, level) }
-    if attempt.clue_count() < best.clue_count() { best = attempt }
+  var best = Puzzle.attempt(rules, answer, total, level, edit rng)
+  for _ in 1..attempts {
+    other = Puzzle.attempt(rules, answer, total, level, edit rng)
+    if other.clue_count() < best.clue_count() { best = other }
   }
 
   best
+}
+
+// Blanks the circles in a random order. The first can always go, since one number is left for it.
+fn Puzzle.attempt(rules: Rules, answer: [Int], total: Int, level: Level, edit rng: Rng) -> Puzzle {
+  proved require is_answer(rules, answer, total)
+  claim result.rules == rules and result.answer == answer and result.total == total
+
+  var order: List<Size> = List.filled_by(answer.size, circle => circle)
+  rng.shuffle(edit order)
+  var clues = answer.map(number => some(number))
+  prove clues.count(clue => clue is not none) == clues.size
+  clues[order[0]] = none
+  prove every other: List<Int>, sum: Int {
+    if is_answer(rules, other, sum) and completes(other, clues) { other == answer }
+  } by {
+    prove answer.has(other[order[0]])
+    prove other[order[0]] == answer[order[0]]
+  }
+
+  var puzzle = Puzzle { rules, total, answer, clues }
+  for circle in order[1..] { puzzle.blank_if_fair(circle, level) }
+  puzzle
 }
 
 fn Puzzle.blank_if_fair(edit self, circle: Size, level: Level) {

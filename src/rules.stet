@@ -4,6 +4,7 @@
 // There's a circle for each number, and each line lists its circles.
 pub data Rules { lines: List<List<Size>>, numbers: List<Int> }
   where lines.size > 0,
+    numbers.size >= 2,
     every line in lines {
       every circle in line { circle < numbers.size }
     }
