@@ -7,11 +7,16 @@ pub data Circle { name: Text, center: Point }
 pub data Line { circles: List<Size>, is_ring: Bool }
 
 pub data Figure { circles: List<Circle>, lines: List<Line> }
+  where every line in lines {
+    every circle in line.circles { circle < circles.size }
+  }
 
 pub fn Figure.centers(self) -> List<Point> { @circles.map(circle => circle.center) }
+
+pub fn Figure.line_circles(self) -> List<List<Size>> { @lines.map(line => line.circles) }
 
 pub fn Figure.rules(self, numbers: [Int]) -> Rules {
   require numbers.size == @circles.size
 
-  Rules { lines: @lines.map(line => line.circles), numbers }
+  Rules { lines: @line_circles(), numbers }
 }

@@ -3,16 +3,13 @@ import io
 import system
 import ./description { Description }
 import ./mistake { Mistake, mistake }
-import ./numbers { Notation }
-import ./outline { Outline }
 import ./pages { Design, Paper, PerPage }
 import ./plan { Plan }
 import ./presets
 import ./puzzle { Level }
 import ./puzzle_set { Request, TooFew }
-import ./rules { Rules }
 import ./saving
-import ./symmetry { Symmetry }
+import ./subject { Subject }
 import ./totals
 
 // What the search spends for each point of --effort, which is about a second's work.
@@ -60,43 +57,21 @@ MakeOptions is cli.Cli {
 
 TotalsOptions is cli.Cli { numbers as "--numbers LIST", total as "--total NUMBER" }
 
-// A figure and its numbers, read and checked.
-type Subject {
-  title: Text,
-  outline: Outline,
-  rules: Rules,
-  notation: Notation,
-  symmetries: List<Symmetry>,
-}
-
 fn read_description(figure: cli.File) -> Description {
   text = presets.describe(figure.text())
     else (io.read_text(figure.path()) catch e { fail mistake(e.unquoted()) })
   description.parse(text) catch e { fail mistake("{figure.text()}: {e.message}") }
 }
 
-fn read_subject(figure: cli.File, chosen_numbers: Text?) -> Subject {
-  described = read_description(figure)
-  outline = Outline.of(described.figure)
-  set = numbers.parse(chosen_numbers else described.numbers, described.figure.circles.size)
-  Subject {
-    title: described.title,
-    outline,
-    rules: described.figure.rules(set.units),
-    notation: set.notation,
-    symmetries: symmetry.find_all(described.figure),
-  }
-}
-
-fn Subject.totals_to_try(self, plan: Plan, chosen: Text?) -> List<Int> {
+fn totals_to_try(subject: Subject, plan: Plan, chosen: Text?) -> List<Int> {
   word = chosen else return totals.candidates(plan)
-  if @notation.read_total(word) is some(total) { [total] } else { [] }
+  if subject.notation.read_total(word) is some(total) { [total] } else { [] }
 }
 
 fn make(figure: cli.File, options: MakeOptions) {
-  subject = read_subject(figure, options.numbers)
+  subject = Subject.new(read_description(figure), options.numbers)
   request = Request {
-    totals: subject.totals_to_try(Plan.new(subject.rules, []), options.total),
+    totals: totals_to_try(subject, Plan.new(subject.rules, []), options.total),
     count: options.count,
     level: options.level,
     seed: options.seed else Random.below(1_000_000),
@@ -133,9 +108,9 @@ fn explain(shortage: TooFew) -> Text {
 }
 
 fn list_totals(figure: cli.File, options: TotalsOptions) {
-  subject = read_subject(figure, options.numbers)
+  subject = Subject.new(read_description(figure), options.numbers)
   plan = Plan.new(subject.rules, subject.symmetries)
-  choices = subject.totals_to_try(plan, options.total)
+  choices = totals_to_try(subject, plan, options.total)
   tallies = totals.survey(plan, choices, options.count_to, options.effort * effort_unit)
   circles = subject.rules.numbers.size.with_noun("circle", "circles")
   lines = subject.rules.lines.size.with_noun("line", "lines")

@@ -4,7 +4,7 @@ import ./plan { Plan }
 import ./puzzle { Level, Puzzle }
 import ./rules { Rules }
 import ./search
-import ./symmetry { Symmetry }
+import ./symmetry { Symmetry, are_symmetries_of }
 
 spec fn matches_under(move: [Size], a: [Int], b: [Int]) -> Bool {
   every circle in 0..move.size { a.get(circle) == b.get(move[circle]) }
@@ -19,6 +19,7 @@ pub type PuzzleSet {
   pub readonly symmetries: List<Symmetry>,
   pub readonly puzzles: List<Puzzle> = [],
 }
+  claim are_symmetries_of(@rules, @symmetries)
   claim every each in @puzzles { each.rules == @rules }
   claim every i in 0..@puzzles.size, j in 0..@puzzles.size {
     i == j or not is_copy(@puzzles[i].answer, @puzzles[j].answer, @symmetries)
@@ -63,6 +64,7 @@ pub data TooFew { found: Size, is_certain: Bool }
 
 // The totals take turns, so that a set has as many of them as it can.
 pub fn make(rules: Rules, symmetries: [Symmetry], request: Request) -> PuzzleSet {
+  proved require are_symmetries_of(rules, symmetries)
   claim if succeeds { result.puzzles.size == request.count }
   claim if succeeds { result.rules == rules and result.symmetries == symmetries }
 

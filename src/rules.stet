@@ -9,6 +9,12 @@ pub data Rules { lines: List<List<Size>>, numbers: List<Int> }
       every circle in line { circle < numbers.size }
     }
 
+pub spec fn are_on_figure(lines: [List<Size>], circle_count: Int) -> Bool {
+  every line in lines {
+    every circle in line { circle < circle_count }
+  }
+}
+
 pub spec fn uses_each_once(numbers: [Int], arrangement: [Int]) -> Bool {
   arrangement.size == numbers.size
     and every number in numbers { arrangement.has(number) }

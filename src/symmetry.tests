@@ -1,3 +1,5 @@
+import random
+import ./figure { Circle, Line }
 import ./geometry { on_dial }
 import ./samples { figure_of, square }
 
@@ -55,4 +57,61 @@ test "symmetries survive a move, a turn, a stretch and a slant" (
   }
 
   expect find_all(figure).size == count
+}
+
+// A point of square or triangular graph paper, on which distances are exact.
+type Cell = (Int, Int)
+type Grid = squares | triangles
+
+fn Grid.squared_gap(self, a: Cell, b: Cell) -> Int {
+  (x, y) = (a.0 - b.0, a.1 - b.1)
+  x * x + y * y + if self is :triangles { x * y } else { 0 }
+}
+
+fn Grid.turned(self, cell: Cell, times: Int) -> Cell {
+  if times == 0 { return cell }
+  @turned((-cell.1, if self is :triangles { cell.0 + cell.1 } else { cell.0 }), times - 1)
+}
+
+// Every way to move the cells onto each other that starts as given, and changes no distance.
+fn Grid.rigid_moves(self, cells: [Cell], start: [Size]) -> List<Symmetry> {
+  next = cells.get(start.size) else return [copy start]
+  var moves = List<Symmetry>()
+  for landing, cell in cells {
+    if List.filled_by(start.size, at => at).all(at => {
+      @squared_gap(cells[at], next) == @squared_gap(cells[start[at]], cell)
+    }) {
+      moves.append(@rigid_moves(cells, start + [landing]))
+    }
+  }
+
+  moves
+}
+
+test "no exact turn or reflection is missed, on graph paper" (grid: Grid, seed: Int) {
+  // Random lines are repeated round the middle, and perhaps in a mirror.
+  var rng = random.new(seed), cells = List<Cell>(), lines = List<Line>()
+  (step, sides) = (1 + rng.below(3), 1 + rng.below(2))
+  for _ in 0..=rng.below(3) {
+    first = rng.sample(List.filled_by(25, at => (at % 5 - 2, at / 5 - 2)), 2 + rng.below(3))
+    for copy_number in 0..6 * sides {
+      var circles = List<Size>()
+      for (x, y) in first {
+        cell = grid.turned(if copy_number < 6 { (x, y) } else { (y, x) }, step * copy_number)
+        cells.push_unique(cell)
+        circles.push(cells.find(cell) else panic("it was just added"))
+      }
+
+      lines.push_unique(Line { circles, is_ring: false })
+    }
+  }
+
+  up = if grid is :triangles { on_dial(1.0, 30.0) } else { vec2(0.0, 1.0) }
+  circles = cells.map(((x, y)) => Circle { name: "", center: vec2(F64(x), 0.0) + up.scale(F64(y)) })
+  found = find_all(Figure { circles, lines })
+  joined = Set.of(lines.map(line => line.circles.sorted()))
+  for move in grid.rigid_moves(cells, []) {
+    is_kept = Set.of(joined.map(line => line.map(circle => move[circle]).sorted())) == joined
+    expect found.has(move) == is_kept
+  }
 }
