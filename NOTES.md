@@ -18,9 +18,15 @@
 ## Other rules that a user would notice
 - A symmetry has to take lines to lines, as well as circles to circles. A line is matched by the
   circles that it joins, and not by how it bends. Leaving the figure as it is counts as a symmetry.
-- A stretched or slanted drawing has the symmetries of the regular one, and so does a sketch whose
-  circles land within about half of the least gap between circles. So any triangle with evenly
-  spaced circles has six. Crossings on a very rough sketch may stray further than that.
+- README.md says which sketches are safe. Two rules find a drawing's symmetries, and either will do:
+  - The move keeps the order in which lines leave each circle, or reverses it for a reflection, and
+    changes no distance between placed circles by more than a quarter of the drawing's width. A line
+    is taken to head straight for its next circle. This only applies to a figure in one piece.
+  - Turned or reflected about its middle, as drawn or with any stretch undone, each circle lands
+    within 0.45 of the least gap between circles. So any triangle with evenly spaced circles has six.
+- Those rules err toward too many symmetries, which lowers the counts but lets in no repeat and hides
+  no total. A ring of 3 well inside an unjoined ring of 12 gets 72 and not 6. A figure that would get
+  more than 100 for each circle is refused.
 - Every puzzle has at least one starting number, and at least one blank.
 - A set takes the possible totals in turn, in a random order. If there are too few different answers,
   nothing is saved.

@@ -25,7 +25,6 @@ pub fn parse(text: Str) -> Description {
     draft.add_statement(row.words().list()) catch e { fail mistake("row {index + 1}: {e.message}") }
   }
 
-  placement.fill_in(draft.lines, edit draft.places)
   draft.finish()
 }
 
@@ -104,12 +103,13 @@ fn Draft.index_of(edit self, name: Str) -> Size {
 
 fn Draft.finish(self) -> Description {
   if @lines.is_empty() { fail mistake("the figure has no lines") }
-  var circles = List<Circle>()
+  var places = copy @places, circles = List<Circle>()
+  placement.fill_in(@lines, edit places)
   for name, index in @indexes {
     if not @lines.any(line => line.circles.has(index)) { fail mistake("{name} isn't on any line") }
-    center = @places[index]
+    center = places[index]
       else fail mistake("can't tell where {name} goes, so add a row such as: circle {name} at 3 4")
-    circles.push(Circle { name, center })
+    circles.push(Circle { name, center, is_inferred: @places[index] is none })
   }
 
   Description {

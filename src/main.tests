@@ -56,6 +56,20 @@ test "totals reads a figure and its numbers from a file" with scenarios {
   })
 }
 
+test "a star that's rounded to graph paper has the answers of a neat one" with scenarios {
+  var text = ""
+  for tip, place in ["0 5", "4 4", "5 0", "4 -4", "0 -5", "-4 -4", "-5 0", "-4 4"] {
+    text.add("circle T{tip} at {place}\n")
+    text.add("line T{tip} d{tip} d{(tip + 1) % 8} T{(tip + 2) % 8}\n")
+  }
+
+  with_tool(() => {
+    write_file("sketch", text)
+    said = run_command("totals sketch").stdout
+    expect said.starts_with("16 circles, 8 lines, 16 symmetries\n") and said.contains("  34  112\n")
+  })
+}
+
 test "totals says nothing of other totals when it's asked about one" with scenarios {
   with_tool(() => {
     expect run_command("totals triangle-4 --total 20").stdout.ends_with("reflections\n   20  48\n")

@@ -81,7 +81,7 @@ fn round_course(line: Line, centers: [Point], gap: F64) -> List<Point>? {
 
 // Where earlier lines already join two circles, this one bows aside so that it hides none of them.
 fn straight_course(line: Line, centers: [Point], edit uses: Map<(Size, Size), Int>) -> List<Point> {
-  stops = if line.is_ring { line.circles + [line.circles[0]] } else { line.circles }
+  stops = line.stops()
   var course: List<Point> = [centers[stops[0]]]
   for at in 1..stops.size {
     (from, to) = (stops[at - 1], stops[at])

@@ -4,9 +4,19 @@
 part proofs/symmetry
 
 import vectors { vec2 }
-import ./figure { Figure }
+import ./figure { Circle, Figure }
 import ./geometry { Point, distance }
+import ./layout { Layout }
+import ./mistake { mistake }
 import ./rules { Rules, are_on_figure }
+
+// A move of a sketch may change the distance between two circles by this share of the figure's
+// width.
+const roughness = 0.25
+
+// A figure has at most two turns and reflections for each circle. The moves of a drawing that's
+// close to two different neat figures can combine in far more ways, and would never all be listed.
+const most_per_circle = 100
 
 // Lists the circle on which each circle lands.
 pub type Symmetry = List<Size>
@@ -49,19 +59,74 @@ pub spec fn are_symmetries_of(rules: Rules, moves: [Symmetry]) -> Bool {
 }
 
 pub fn find_all(figure: Figure) -> List<Symmetry> {
-  claim every move in result {
-    is_symmetry(move, figure.line_circles(), figure.circles.size)
+  claim if succeeds {
+    is_group(result) and every move in result {
+      is_symmetry(move, figure.line_circles(), figure.circles.size)
+    }
   }
-
-  claim is_group(result)
 
   lines = figure.line_circles()
   sorted_lines = Set.of(lines.map(line => line.sorted()))
-  drawn = centered(figure.centers())
-  var proposed = moves_of(drawn)
-  if unstretched(drawn) is some(even) { proposed.append(moves_of(even)) }
+  proposed = proposed_moves(figure)
   moves = proposed.filter(move => fits(move, lines, sorted_lines, figure.circles.size))
   combinations_of(moves, proof_only(lines), figure.circles.size)
+}
+
+// Measuring finds the moves of a neat drawing, even one in several pieces. The layout finds those
+// of a sketch.
+fn proposed_moves(figure: Figure) -> List<Symmetry> {
+  drawn = centered(figure.centers())
+  var moves = moves_of(drawn)
+  if unstretched(drawn) is some(even) { moves.append(moves_of(even)) }
+
+  layout = Layout.of(figure)
+  for turn in layout.moves_onto(layout) {
+    if not moves.has(turn) and is_nearly_rigid(figure, turn, is_reflection: false) {
+      moves.push(turn)
+    }
+  }
+
+  for flip in layout.moves_onto(layout.mirrored()) {
+    if not moves.has(flip) and is_nearly_rigid(figure, flip, is_reflection: true) {
+      moves.push(flip)
+    }
+  }
+
+  moves
+}
+
+// This tells a sketch from a figure that's lopsided on purpose. Swapping an inner ring with an
+// outer one reverses the layout and may change no distance much, but it doesn't flip the figure
+// over.
+fn is_nearly_rigid(figure: Figure, move: [Size], is_reflection: Bool) -> Bool {
+  flips_over(move, centered(figure.centers())) == is_reflection
+    and keeps_distances(move, figure.circles)
+}
+
+fn flips_over(move: [Size], points: [Point]) -> Bool {
+  var across = vec2(0.0, 0.0), up = vec2(0.0, 0.0)
+  for circle, point in points {
+    across = across + points[move[circle]].scale(point.x)
+    up = up + points[move[circle]].scale(point.y)
+  }
+
+  across.cross(up) < 0.0
+}
+
+// A small slip can send a crossing a long way, so inferred circles aren't measured.
+fn keeps_distances(move: [Size], circles: [Circle]) -> Bool {
+  var width = 0.0, change = 0.0
+  for index, a in circles {
+    for earlier, b in circles[..index] {
+      (new_a, new_b) = (circles[move[index]], circles[move[earlier]])
+      gap = distance(a.center, b.center)
+      width = max(width, gap)
+      if a.is_inferred or b.is_inferred or new_a.is_inferred or new_b.is_inferred { continue }
+      change = max(change, (distance(new_a.center, new_b.center) - gap).abs())
+    }
+  }
+
+  change <= roughness * width
 }
 
 // Returns the arrangement that the symmetry carries onto this one.
@@ -176,8 +241,13 @@ fn combinations_of(
 ) -> List<Symmetry> {
   proved require are_on_figure(lines, circle_count)
   proved require every move in moves { is_symmetry(move, lines, circle_count) }
-  claim every move in result { is_symmetry(move, lines, circle_count) }
-  claim is_group(result) and every move in moves { result.has(move) }
+  claim if succeeds {
+    every move in result { is_symmetry(move, lines, circle_count) }
+  }
+
+  claim if succeeds {
+    is_group(result) and every move in moves { result.has(move) }
+  }
 
   stay: Symmetry = List.filled_by(circle_count, circle => circle)
   proof staying_is_symmetry(stay, lines, circle_count)
@@ -209,6 +279,10 @@ fn combinations_of(
         seen.add(combined)
         found.push(combined)
       }
+    }
+
+    if found.size > most_per_circle * circle_count {
+      fail mistake("can't tell what symmetries the figure has, so place its circles more exactly")
     }
 
     next += 1

@@ -1,6 +1,7 @@
 import random
-import ./figure { Circle, Line }
+import ./figure { Line }
 import ./geometry { on_dial }
+import ./mistake { Mistake }
 import ./samples { figure_of, square }
 
 fn count_of(text: Str) -> Int { find_all(figure_of(text)).size }
@@ -40,6 +41,91 @@ test "a star that's sketched on graph paper keeps its symmetries" {
   }
 
   expect count_of(text) == 10
+}
+
+test "a star whose tips are rounded to graph paper keeps its symmetries, if it's still a star" {
+  (points, radius) = (each(5..=16), each(4..=20))
+  tips = List.filled_by(points, tip => {
+    on_dial(F64(radius), 360.0 * F64(tip) / F64(points)).map(length => length.round())
+  })
+
+  var text = "", is_star = true
+  for tip, place in tips {
+    (next, across) = ((tip + 1) % points, (tip + 2) % points)
+    text.add("circle T{tip} at {place.x} {place.y}\nline T{tip} d{tip} d{next} T{across}\n")
+    if (tips[next] - place).cross(tips[across] - place) >= 0.0 { is_star = false }
+  }
+
+  if is_star { expect count_of(text) == 2 * points }
+}
+
+const rings: [u8] = embed "../examples/rings.txt"
+
+// This is the promise that README.md makes about sketches.
+test "a sketch with the same layout, and each circle within a sixteenth of the width, is safe" (
+  seed: Int,
+) {
+  set_time_limit(120s)
+  var rng = random.new(seed)
+  names: List<Text> = [
+    "star-{5 + rng.below(12)}",
+    "wheel-{4 + 2 * rng.below(15)}",
+    "triangle-{3 + rng.below(10)}",
+    square(3 + rng.below(3)),
+    rings.utf8_lossy(),
+  ]
+  neat = figure_of(rng.choice(names) else panic("there are some"))
+  centers = neat.centers()
+  slip = width_of(centers) / (15.0 + 2.0 * rng.float())
+
+  // Each circle slips that far, unless that would change the layout.
+  var sketch = copy neat
+  layout = Layout.of(neat)
+  for edit circle in sketch.circles { circle.is_inferred = false }
+  for circle, center in centers {
+    sketch.circles[circle].center = center + on_dial(slip, 360.0 * rng.float())
+    if not has_layout(sketch, layout) { sketch.circles[circle].center = center }
+  }
+
+  if slip > width_of(sketch.centers()) / 16.0 { return }
+  found = find_all(sketch)
+  expect find_all(neat).all(move => found.has(move))
+}
+
+fn width_of(centers: [Point]) -> F64 {
+  centers.flat_map(a => centers.map(b => distance(a, b))).max_by(gap => gap) else 0.0
+}
+
+fn has_layout(figure: Figure, layout: Layout) -> Bool {
+  for circle, neighbors in Layout.of(figure).around {
+    twice = layout.around[circle] + layout.around[circle]
+    start = twice.find(neighbors[0]) else return false
+    if twice[start..start + neighbors.size] != neighbors { return false }
+  }
+
+  true
+}
+
+test "a figure that's lopsided on purpose isn't taken for a sketch" {
+  bar = "around E W radius 2 turned 90\n"
+  cross = bar + "circle N at 0 2\ncircle S at 0 -4\nline N o S\nline E o W"
+  tee = bar + "circle o at 0 0\ncircle S at 0 -2\nline o s S\nline o e E\nline o w W"
+  tips = "around N E S W radius 2\naround n e s w radius 3 turned 45\n"
+  pinwheel = tips + "line n N o S s\nline e E o W w"
+  expect count_of(cross) == 2 and count_of(tee) == 2 and count_of(pinwheel) == 4
+}
+
+test "an inner ring isn't swapped with an outer one, however close they are" {
+  two_rings = "around A B C D radius 10\naround a b c d radius 9\nring A B C D\nring a b c d\n"
+  expect count_of(two_rings + "line A a\nline B b\nline C c\nline D d") == 8
+}
+
+test "a drawing whose moves would combine without end is refused" {
+  // The line goes round in order but for one swap, so reversing it is nearly a reflection.
+  names = List.filled_by(30, at => "c{at}")
+  swapped = [names[0], names[2], names[1]] + names[3..]
+  text = "around {names.join(" ")} radius 10\nline {swapped.join(" ")}"
+  expect count_of(text) fails Mistake { .. }
 }
 
 test "symmetries survive a move, a turn, a stretch and a slant" (
