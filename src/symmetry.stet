@@ -58,6 +58,17 @@ pub spec fn are_symmetries_of(rules: Rules, moves: [Symmetry]) -> Bool {
   is_group(moves) and every move in moves { is_symmetry(move, rules.lines, rules.numbers.size) }
 }
 
+// A turn keeps the order of the lines round each circle, and a reflection reverses it.
+spec fn keeps_layout(move: [Size], layout: Layout, is_reflection: Bool) -> Bool {
+  opaque
+  layout.is_one_piece()
+    and if is_reflection {
+      layout.is_laid_on(layout.mirrored(), move)
+    } else {
+      layout.is_laid_on(layout, move)
+    }
+}
+
 pub fn find_all(figure: Figure) -> List<Symmetry> {
   claim if succeeds {
     is_group(result) and every move in result {
@@ -65,34 +76,62 @@ pub fn find_all(figure: Figure) -> List<Symmetry> {
     }
   }
 
+  // None is missed, if the figure is in one piece.
+  claim if succeeds {
+    every move: Symmetry, is_reflection: Bool {
+      if is_symmetry(move, figure.line_circles(), figure.circles.size)
+          and keeps_layout(move, Layout.of(figure), is_reflection)
+          and is_nearly_rigid(figure, move, is_reflection) {
+        result.has(move)
+      }
+    }
+  }
+
   lines = figure.line_circles()
   sorted_lines = Set.of(lines.map(line => line.sorted()))
   proposed = proposed_moves(figure)
   moves = proposed.filter(move => fits(move, lines, sorted_lines, figure.circles.size))
+  prove every move in proposed {
+    moves.has(move) or not is_symmetry(move, lines, figure.circles.size)
+  }
+
   combinations_of(moves, proof_only(lines), figure.circles.size)
 }
 
 // Measuring finds the moves of a neat drawing, even one in several pieces. The layout finds those
 // of a sketch.
 fn proposed_moves(figure: Figure) -> List<Symmetry> {
+  claim every move: Symmetry, is_reflection: Bool {
+    if keeps_layout(move, Layout.of(figure), is_reflection)
+        and is_nearly_rigid(figure, move, is_reflection) {
+      result.has(move)
+    }
+  }
+
   drawn = centered(figure.centers())
   var moves = moves_of(drawn)
   if unstretched(drawn) is some(even) { moves.append(moves_of(even)) }
 
   layout = Layout.of(figure)
-  for turn in layout.moves_onto(layout) {
-    if not moves.has(turn) and is_nearly_rigid(figure, turn, is_reflection: false) {
-      moves.push(turn)
-    }
-  }
-
-  for flip in layout.moves_onto(layout.mirrored()) {
-    if not moves.has(flip) and is_nearly_rigid(figure, flip, is_reflection: true) {
-      moves.push(flip)
-    }
-  }
-
+  add_nearly_rigid(edit moves, layout.moves_onto(layout), figure, is_reflection: false)
+  add_nearly_rigid(edit moves, layout.moves_onto(layout.mirrored()), figure, is_reflection: true)
   moves
+}
+
+fn add_nearly_rigid(
+  edit moves: List<Symmetry>,
+  more: [Symmetry],
+  figure: Figure,
+  is_reflection: Bool,
+) {
+  claim every move in old moves { moves.has(move) }
+  claim every move in more {
+    moves.has(move) or not is_nearly_rigid(figure, move, is_reflection)
+  }
+
+  for move in more {
+    if not moves.has(move) and is_nearly_rigid(figure, move, is_reflection) { moves.push(move) }
+  }
 }
 
 // This tells a sketch from a figure that's lopsided on purpose. Swapping an inner ring with an
@@ -145,7 +184,8 @@ fn fits(
     any other in lines { is_permutation(line, other) }
   }
 
-  claim if result { is_symmetry(move, lines, circle_count) }
+  proved require every line in lines { sorted_lines.has(line.sorted()) }
+  claim result == is_symmetry(move, lines, circle_count)
 
   if move.size != circle_count { return false }
   var is_taken = List.filled(circle_count, false)
@@ -153,6 +193,7 @@ fn fits(
     invariant is_taken.size == circle_count
     invariant every earlier in move[..at] { earlier < circle_count and is_taken[earlier] }
     invariant move[..at].all_distinct(each => each)
+    invariant every circle in 0..circle_count { not is_taken[circle] or move[..at].has(circle) }
 
     if landing >= circle_count or is_taken[landing] { return false }
     is_taken[landing] = true
@@ -166,6 +207,12 @@ fn fits(
     landed = line.map(circle => move[circle])
     prove landed == carried(line, move)
     in_order = landed.sorted()
+    prove every other in lines {
+      if is_permutation(carried(line, move), other) { sorted_lines.has(in_order) }
+    } by {
+      prove in_order == other.sorted()
+    }
+
     if not sorted_lines.has(in_order) { return false }
     prove every other in lines {
       if is_permutation(in_order, other) { is_permutation(carried(line, move), other) }
