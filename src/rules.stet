@@ -1,10 +1,18 @@
 // What it means to solve a figure, with no thought for how it's drawn. Circles are numbered from 0,
 // and an arrangement lists the number that's in each one.
 
-// There's a circle for each number, and each line lists its circles.
+// There's a circle for each number, and the numbers rise. Each line lists its circles once.
 pub data Rules { lines: List<List<Size>>, numbers: List<Int> }
   where lines.size > 0,
     numbers.size >= 2,
+    every i in 0..numbers.size {
+      every j in 0..i { numbers[j] < numbers[i] }
+    },
+    every line in lines {
+      every i in 0..line.size {
+        every j in 0..i { line[j] != line[i] }
+      }
+    },
     every line in lines {
       every circle in line { circle < numbers.size }
     }
@@ -31,6 +39,29 @@ pub spec fn line_total(line: [Size], arrangement: [Int]) -> Int {
 pub spec fn is_answer(rules: Rules, arrangement: [Int], total: Int) -> Bool {
   uses_each_once(rules.numbers, arrangement)
     and every line in rules.lines { line_total(line, arrangement) == total }
+}
+
+pub proof fn is_a_reordering(rules: Rules, arrangement: [Int]) {
+  require uses_each_once(rules.numbers, arrangement)
+  claim is_permutation(arrangement, rules.numbers) and arrangement.sum() == rules.numbers.sum()
+
+  same_members(arrangement, rules.numbers)
+}
+
+pub proof fn same_members(a: [Int], b: [Int]) {
+  require a.all_distinct(x => x), b.all_distinct(x => x)
+  require every x in a { b.has(x) }, every x in b { a.has(x) }
+  claim is_permutation(a, b) and a.size == b.size and a.sum() == b.sum()
+
+  prove every x in a + b { a.count_of(x) == b.count_of(x) } by {
+    occurs_once(a, x)
+    occurs_once(b, x)
+  }
+}
+
+proof fn occurs_once(xs: [Int], x: Int) {
+  require xs.all_distinct(each => each)
+  claim xs.count_of(x) == Int(xs.has(x))
 }
 
 // Whether the arrangement uses each number once, and gives every line this total.
