@@ -1,11 +1,9 @@
 // The order in which a search fills the circles, and what it can test at each one. None of it
 // depends on the total, so one plan serves every search of a figure.
+import ./blanks { Blanks }
 import ./equations { Equation }
 import ./rules { Rules }
 import ./symmetry { Symmetry }
-
-// The weights of the circles that an equation still lacks, as sizes from the largest down.
-pub data Blanks { added: List<Int>, subtracted: List<Int>, common_factor: Int }
 
 // An equation that has a step's circle in it, with this weight.
 pub data Check { equation: Size, weight: Int, later: Blanks }
@@ -81,38 +79,6 @@ fn step_for(circle: Size, later_circles: [Size], known: [Equation]) -> Step {
   // The shortest equations rule out the most, so they go first.
   checks.sort_by(check => check.later.count())
   Step { circle, checks, above: [] }
-}
-
-pub fn Blanks.of(weights: [Int]) -> Blanks {
-  var common_factor = 0
-  for weight in weights { common_factor = common_factor.gcd(weight) }
-  Blanks {
-    added: weights.filter(weight => weight > 0).sorted().reversed(),
-    subtracted: weights.filter(weight => weight < 0).sorted().map(weight => -weight),
-    common_factor,
-  }
-}
-
-pub fn Blanks.count(self) -> Int { @added.size + @subtracted.size }
-
-// The least and the most that the blanks can add up to, from these numbers in rising order.
-pub fn Blanks.reach(self, unused: [Int]) -> (Int, Int) {
-  var least = 0, most = 0
-  for at, weight in @added {
-    least += weight * unused[at]
-    most += weight * unused[unused.size - 1 - at]
-  }
-
-  for at, weight in @subtracted {
-    least -= weight * unused[unused.size - 1 - at]
-    most -= weight * unused[at]
-  }
-
-  (least, most)
-}
-
-pub fn Blanks.divides(self, amount: Int) -> Bool {
-  @common_factor <= 1 or amount % @common_factor == 0
 }
 
 // What each equation's circles have to add up to.
