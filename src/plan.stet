@@ -1,9 +1,9 @@
 // The order in which a search fills the circles, and what it can test at each one. None of it
 // depends on the total, so one plan serves every search of a figure.
-import ./blanks { Blanks }
-import ./equations { Equation }
-import ./rules { Rules }
-import ./symmetry { Symmetry }
+import ./blanks { Blanks, is_drawn_from, rises }
+import ./equations { Equation, is_multiple, weighted_sum }
+import ./rules { Rules, is_answer }
+import ./symmetry { Symmetry, is_reordering }
 
 // An equation that has a step's circle in it, with this weight.
 pub data Check { equation: Size, weight: Int, later: Blanks }
@@ -11,40 +11,118 @@ pub data Check { equation: Size, weight: Int, later: Blanks }
 // The circle's number has to be above the numbers in the earlier circles that `above` lists.
 pub data Step { circle: Size, checks: List<Check>, above: List<Size> }
 
-pub data Plan { rules: Rules, equations: List<Equation>, steps: List<Step> }
+pub type Plan {
+  pub readonly rules: Rules,
+  pub readonly equations: List<Equation>,
+  pub readonly order: List<Size>,
+  pub readonly steps: List<Step>,
+}
+  claim is_reordering(@order, @rules.numbers.size) and @steps.size == @order.size
+  claim every equation in @equations { equation.holds_in(@rules) }
+  claim @equations.size > 0 and @equations[0].totals == 1 and @equations[0].sums == 0
+  claim every depth, step in @steps {
+    step.circle == @order[depth] and are_checks_for(step.checks, @equations, @order, depth)
+  }
 
-// A search by this plan meets just one of the answers that these symmetries relate. The numbers
-// have to be in rising order.
+// The weights, with 0 for each circle that's been filled.
+pub spec fn still_blank(weights: [Int], filled: [Size]) -> [Int] {
+  claim result.size == weights.size
+  claim every circle, weight in weights {
+    result[circle] == if filled.has(circle) { 0 } else { weight }
+  }
+
+  range_list(0, weights.size)
+    .map(circle => if filled.has(circle) { 0 } else { weights.get(circle) else 0 })
+}
+
+pub spec fn weight_in(checks: [Check], equation: Int) -> Int {
+  checks.sum(check => if check.equation == equation { check.weight } else { 0 })
+}
+
+// Each equation that has the step's circle in it is checked once, against the circles that follow.
+pub spec fn are_checks_for(checks: [Check], known: [Equation], order: [Size], depth: Int) -> Bool {
+  opaque
+  0 <= depth < order.size
+    and (every index, equation in known {
+      equation.weights.get(order[depth]) == weight_in(checks, index)
+    })
+    and every check in checks { is_check_for(check, known, order, depth) }
+}
+
+pub spec fn is_check_for(check: Check, known: [Equation], order: [Size], depth: Int) -> Bool {
+  0 <= depth < order.size
+    and check.equation < known.size
+    and known[check.equation].weights.get(order[depth]) == check.weight
+    and check.later.covers(still_blank(known[check.equation].weights, order[..depth + 1]))
+}
+
+// A search by this plan meets just one of the answers that these symmetries relate.
 pub fn Plan.new(rules: Rules, symmetries: [Symmetry]) -> Plan {
-  require rules.numbers.is_sorted()
+  claim result.rules == rules
 
   // Canceling the circles on the fewest lines leaves equations about hubs and corners.
   circles: List<Size> = List.filled_by(rules.numbers.size, circle => circle)
   by_lines = circles.sorted_by(circle => rules.lines.count(line => line.has(circle)))
   var known = equations.of_lines(rules)
-  for derived in equations.eliminating(rules, by_lines) { known.push_unique(derived) }
+  add_derived(edit known, rules, by_lines)
 
   // Canceling the last circles first fixes each circle as soon as the earlier ones decide it.
   order = filling_order(known, circles)
-  for derived in equations.eliminating(rules, order.reversed()) { known.push_unique(derived) }
-
-  var steps = List.filled_by(order.size, at => step_for(order[at], order[at + 1..], known))
-  for symmetry in symmetries {
-    // The answer that's kept has the lesser number in the first circle that a symmetry moves.
-    moved = order.first_where(circle => symmetry[circle] != circle) else continue
-    edit step =
-      steps.first_where(each => each.circle == symmetry[moved]) else panic("it has a step")
-    step.above.push_unique(moved)
+  prove is_reordering(order, rules.numbers.size) by {
+    permutation_distinct(order, circles, circle => circle)
+    permutation_has_same_items(order, circles)
   }
 
-  Plan { rules, equations: known, steps }
+  add_derived(edit known, rules, order.reversed())
+
+  above = lesser_circles(order, symmetries)
+  var steps = List<Step>(), is_filled = List.filled(order.size, false)
+  for depth, circle in order {
+    invariant steps.size == depth and is_filled.size == order.size
+    invariant every other, is_done in is_filled { is_done == order[..depth].has(other) }
+    invariant every at, step in steps {
+      step.circle == order[at] and are_checks_for(step.checks, known, order, at)
+    }
+
+    is_filled[circle] = true
+    steps.push(Step {
+      circle,
+      checks: checks_for(known, order, depth, is_filled),
+      above: above[circle],
+    })
+  }
+
+  Plan { rules, equations: known, order, steps }
+}
+
+fn add_derived(edit known: List<Equation>, rules: Rules, circles: [Size]) {
+  claim (old known).is_prefix_of(known)
+  claim every equation in known { (old known).has(equation) or equation.holds_in(rules) }
+
+  for derived in equations.eliminating(rules, circles) { known.push_unique(derived) }
+}
+
+// For each circle, the ones that must have lesser numbers. Of the answers that a symmetry relates,
+// the one that's kept has the lesser number in the first circle that it moves.
+fn lesser_circles(order: [Size], symmetries: [Symmetry]) -> List<List<Size>> {
+  var lesser = List.filled(order.size, List<Size>())
+  for symmetry in symmetries {
+    moved = order.first_where(circle => symmetry[circle] != circle) else continue
+    lesser[symmetry[moved]].push_unique(moved)
+  }
+
+  lesser
 }
 
 // Goes on with the equation that's nearest to complete, by the circle that helps the others most.
 fn filling_order(known: [Equation], circles: [Size]) -> List<Size> {
+  claim is_permutation(result, circles)
+
   var blanks = known.map(equation => equation.circle_count())
   var left = copy circles, order = List<Size>()
   while left.find_min_by(circle => urgency(circle, known, blanks)) is some(next) {
+    invariant is_permutation(order + left, circles)
+
     circle = left.remove(next)
     order.push(circle)
     for index, equation in known {
@@ -67,36 +145,77 @@ fn urgency(circle: Size, known: [Equation], blanks: [Int]) -> (Int, F64) {
   (fewest, -help)
 }
 
-fn step_for(circle: Size, later_circles: [Size], known: [Equation]) -> Step {
+fn checks_for(known: [Equation], order: [Size], depth: Size, is_filled: [Bool]) -> List<Check> {
+  proved require depth < order.size
+  proved require every circle, is_done in is_filled { is_done == order[..depth + 1].has(circle) }
+  claim are_checks_for(result, known, order, depth)
+
+  circle = order[depth]
   var checks = List<Check>()
   for index, equation in known {
+    invariant every at in 0..index { known[at].weights.get(circle) == weight_in(checks, at) }
+    invariant every at in index..known.size { weight_in(checks, at) == 0 }
+    invariant every check in checks { is_check_for(check, known, order, depth) }
+
     weight = equation.weights[circle]
     if weight == 0 { continue }
-    later = Blanks.of(later_circles.map(other => equation.weights[other]))
-    checks.push(Check { equation: index, weight, later })
+    later = List.filled_by(equation.weights.size, other => if is_filled[other] {
+      0
+    } else {
+      equation.weights[other]
+    })
+
+    prove later == still_blank(equation.weights, order[..depth + 1])
+    checks.push(Check { equation: index, weight, later: Blanks.of(later) })
   }
 
   // The shortest equations rule out the most, so they go first.
+  spec unsorted = checks
   checks.sort_by(check => check.later.count())
-  Step { circle, checks, above: [] }
+  prove every at in 0..known.size { weight_in(checks, at) == weight_in(unsorted, at) } by {
+    permutation_sum(checks, unsorted, check => if check.equation == at { check.weight } else { 0 })
+  }
+
+  checks
 }
 
 // What each equation's circles have to add up to.
 pub fn Plan.targets(self, total: Int) -> List<Int> {
+  claim result.size == @equations.size
+  claim every index, equation in @equations { result[index] == equation.target(@rules, total) }
+
   sum = @rules.numbers.sum()
   @equations.map(equation => equation.totals * total + equation.sums * sum)
 }
 
 // False if arithmetic alone shows that no answer has this total.
 pub fn Plan.allows(self, total: Int) -> Bool {
-  // The lines come first, so a total that's large enough to overflow gets no further.
-  (lowest, highest) = Blanks.of(@equations[0].weights).reach(@rules.numbers)
-  if not (lowest <= total <= highest) { return false }
+  claim every answer: List<Int> { result or not is_answer(@rules, answer, total) }
+
+  // A line comes first, so a total that's large enough to overflow gets no further.
+  if not can_add_up_to(@equations[0], total, @rules, proof_only(total)) { return false }
   for index, target in @targets(total) {
-    blanks = Blanks.of(@equations[index].weights)
-    (least, most) = blanks.reach(@rules.numbers)
-    if not (least <= target <= most and blanks.divides(target)) { return false }
+    if not can_add_up_to(@equations[index], target, @rules, proof_only(total)) { return false }
   }
 
   true
+}
+
+fn can_add_up_to(equation: Equation, target: Int, rules: Rules, total: ProofOnly<Int>) -> Bool {
+  proved require equation.holds_in(rules) and target == equation.target(rules, total)
+  claim every answer: List<Int> { result or not is_answer(rules, answer, total) }
+
+  blanks = Blanks.of(equation.weights)
+  (least, most) = blanks.reach(rules.numbers)
+  prove every answer: List<Int> {
+    if is_answer(rules, answer, total) {
+      least <= target <= most and is_multiple(target, blanks.common_factor)
+    }
+  } by {
+    prove equation.weights.size == rules.numbers.size
+      and weighted_sum(equation.weights, answer) == target
+    prove rises(rules.numbers) and is_drawn_from(rules.numbers, equation.weights, answer)
+  }
+
+  least <= target <= most and blanks.divides(target)
 }
