@@ -1,9 +1,11 @@
 // The order in which a search fills the circles, and what it can test at each one. None of it
 // depends on the total, so one plan serves every search of a figure.
+part proofs/plan
+
 import ./blanks { Blanks, is_drawn_from, rises }
 import ./equations { Equation, is_multiple, weighted_sum }
-import ./rules { Rules, is_answer }
-import ./symmetry { Symmetry, is_reordering }
+import ./rules { Rules, is_answer, line_total }
+import ./symmetry { Symmetry, carried, is_reordering, is_symmetry, keeps_lines }
 
 // An equation that has a step's circle in it, with this weight.
 pub data Check { equation: Size, weight: Int, later: Blanks }
@@ -23,6 +25,29 @@ pub type Plan {
   claim every depth, step in @steps {
     step.circle == @order[depth] and are_checks_for(step.checks, @equations, @order, depth)
   }
+  claim every depth, step in @steps {
+    every earlier in step.above { @order[..depth].has(earlier) }
+  }
+  // Leaving out turned copies loses no total.
+  claim every answer: List<Int>, total: Int {
+    if is_answer(@rules, answer, total) { has_kept_answer(@rules, @steps, total) }
+  }
+
+// Whether a search keeps this answer, and doesn't leave it out as a turned copy.
+pub spec fn is_kept_by(steps: [Step], answer: [Int]) -> Bool {
+  every step in steps {
+    every earlier in step.above {
+      (answer.get(earlier) else 0) < (answer.get(step.circle) else 0)
+    }
+  }
+}
+
+pub spec fn has_kept_answer(rules: Rules, steps: [Step], total: Int) -> Bool {
+  opaque
+  any answer: List<Int> {
+    is_answer(rules, answer, total) and is_kept_by(steps, answer)
+  }
+}
 
 // The weights, with 0 for each circle that's been filled.
 pub spec fn still_blank(weights: [Int], filled: [Size]) -> [Int] {
@@ -58,7 +83,11 @@ pub spec fn is_check_for(check: Check, known: [Equation], order: [Size], depth: 
 
 // A search by this plan meets just one of the answers that these symmetries relate.
 pub fn Plan.new(rules: Rules, symmetries: [Symmetry]) -> Plan {
+  proved require every move in symmetries { is_symmetry(move, rules.lines, rules.numbers.size) }
   claim result.rules == rules
+  claim if symmetries.is_empty() {
+    every step in result.steps { step.above.is_empty() }
+  }
 
   // Canceling the circles on the fewest lines leaves equations about hubs and corners.
   circles: List<Size> = List.filled_by(rules.numbers.size, circle => circle)
@@ -81,7 +110,9 @@ pub fn Plan.new(rules: Rules, symmetries: [Symmetry]) -> Plan {
     invariant steps.size == depth and is_filled.size == order.size
     invariant every other, is_done in is_filled { is_done == order[..depth].has(other) }
     invariant every at, step in steps {
-      step.circle == order[at] and are_checks_for(step.checks, known, order, at)
+      step.circle == order[at]
+        and step.above == above[step.circle]
+        and are_checks_for(step.checks, known, order, at)
     }
 
     is_filled[circle] = true
@@ -90,6 +121,13 @@ pub fn Plan.new(rules: Rules, symmetries: [Symmetry]) -> Plan {
       checks: checks_for(known, order, depth, is_filled),
       above: above[circle],
     })
+  }
+
+  proof lesser_circles_come_first(above, order, symmetries)
+  prove every answer: List<Int>, total: Int {
+    if is_answer(rules, answer, total) { has_kept_answer(rules, steps, total) }
+  } by {
+    some_copy_is_kept(rules, order, symmetries, steps, above, answer, total)
   }
 
   Plan { rules, equations: known, order, steps }
@@ -105,10 +143,18 @@ fn add_derived(edit known: List<Equation>, rules: Rules, circles: [Size]) {
 // For each circle, the ones that must have lesser numbers. Of the answers that a symmetry relates,
 // the one that's kept has the lesser number in the first circle that it moves.
 fn lesser_circles(order: [Size], symmetries: [Symmetry]) -> List<List<Size>> {
+  claim result.size == order.size and come_from(result, order, symmetries)
+  claim if symmetries.is_empty() {
+    every others in result { others.is_empty() }
+  }
+
   var lesser = List.filled(order.size, List<Size>())
-  for symmetry in symmetries {
-    moved = order.first_where(circle => symmetry[circle] != circle) else continue
-    lesser[symmetry[moved]].push_unique(moved)
+  for move in symmetries {
+    invariant lesser.size == order.size and come_from(lesser, order, symmetries)
+
+    depth = order.find_where(circle => move[circle] != circle) else continue
+    prove first_moves(move, order, depth, move[order[depth]])
+    lesser[move[order[depth]]].push_unique(order[depth])
   }
 
   lesser
