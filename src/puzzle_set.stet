@@ -86,13 +86,9 @@ pub fn make(rules: Rules, symmetries: [Symmetry], request: Request) -> PuzzleSet
       next = 0
     }
 
-    var fresh: List<Int>? = none
-    ending = search.take_turn(plan, open[next], turn, edit rng, edit left, answer => {
-      if not taken.has(answer) { fresh = answer }
-      fresh is not none
-    })
-
-    if fresh is some(answer) {
+    one_more = taken.size + 1
+    ending = search.take_turn(plan, open[next], turn, edit rng, edit left, edit taken, one_more)
+    if ending is :satisfied(answer) {
       for move in symmetries { taken.add(symmetry.apply(move, answer)) }
       if not set.add(Puzzle.new(rules, answer, open[next], request.level, edit rng)) {
         panic("the search found a copy of an answer that's taken")

@@ -1,9 +1,19 @@
 // A depth-first search for the answers that have one total.
-import random { Rng }
-import ./plan { Plan, Step }
+part proofs/search
 
-// Only `exhausted` means that the search has met every answer.
-pub type Ending = exhausted | satisfied | out_of_effort
+import random { Rng }
+import ./blanks { is_drawn_from, rises }
+import ./equations { Equation, is_multiple, weight_changed, weighted_sum }
+import ./plan {
+  Check, Plan, Step, are_checks_for, is_check_for, is_kept_by, still_blank, weight_in,
+}
+import ./rules { Rules, is_answer }
+
+// Only `exhausted` means that the search has met every answer. `satisfied` has the last that it
+// met.
+pub type Ending = exhausted | satisfied(List<Int>) | out_of_effort
+
+pub type Answers = Set<List<Int>>
 
 type Search {
   plan: read Plan,
@@ -13,15 +23,35 @@ type Search {
   lacking: List<Int>,  // What each equation's empty circles have to add up to.
 }
 
-// Passes each answer to `is_enough`, until that returns true. The search spends `effort`, about one
-// for each test of an equation, so it ends the same way on every machine.
+pub spec fn only_gains_answers(met: Answers, before: Answers, rules: Rules, total: Int) -> Bool {
+  every each: List<Int> {
+    if before.has(each) {
+      met.has(each)
+    } else {
+      not met.has(each) or is_answer(rules, each, total)
+    }
+  }
+}
+
+pub spec fn has_every_answer(met: Answers, plan: Plan, total: Int) -> Bool {
+  every answer: List<Int> {
+    if is_answer(plan.rules, answer, total) and is_kept_by(plan.steps, answer) { met.has(answer) }
+  }
+}
+
+// Adds each answer to `met`, until that has `enough`. The search spends `effort`, about one for
+// each test of an equation, so it ends the same way on every machine.
 fn run(
   plan: Plan,
   total: Int,
   edit rng: Rng,
   edit effort: Int,
-  is_enough: fn([Int]) -> Bool,
+  edit met: Answers,
+  enough: Int,
 ) -> Ending {
+  claim only_gains_answers(met, old met, plan.rules, total)
+  claim if result is :exhausted { has_every_answer(met, plan, total) }
+
   if not plan.allows(total) { return :exhausted }
   var search = Search {
     plan,
@@ -31,7 +61,15 @@ fn run(
     lacking: plan.targets(total),
   }
 
-  search.fill_from(0, edit rng, edit effort, is_enough)
+  prove every answer: List<Int> {
+    if is_answer(plan.rules, answer, total) and is_kept_by(plan.steps, answer) {
+      search.leads_to(0, answer)
+    }
+  } by {
+    starts_on_course(search, answer)
+  }
+
+  search.fill_from(0, edit rng, edit effort, edit met, enough)
 }
 
 // A search that starts badly can take very long, so callers run many with growing limits.
@@ -46,11 +84,15 @@ pub fn take_turn(
   turn: Int,
   edit rng: Rng,
   edit effort: Int,
-  is_enough: fn([Int]) -> Bool,
+  edit met: Answers,
+  enough: Int,
 ) -> Ending {
+  claim only_gains_answers(met, old met, plan.rules, total)
+  claim if result is :exhausted { has_every_answer(met, plan, total) }
+
   var allowance = min(turn, effort)
   effort -= allowance
-  ending = run(plan, total, edit rng, edit allowance, is_enough)
+  ending = run(plan, total, edit rng, edit allowance, edit met, enough)
   effort += allowance
   ending
 }
@@ -60,12 +102,39 @@ fn Search.fill_from(
   depth: Size,
   edit rng: Rng,
   edit effort: Int,
-  is_enough: fn([Int]) -> Bool,
+  edit met: Answers,
+  enough: Int,
 ) -> Ending {
+  claim @is_back_at(old self, depth)
+  claim only_gains_answers(met, old met, @plan.rules, @total)
+  claim if result is :exhausted {
+    every answer: List<Int> {
+      if (old self).leads_to(depth, answer) { met.has(answer) }
+    }
+  }
+
   plan = @plan
   step = plan.steps.get(depth) else {
     if not plan.rules.accepts(@arrangement, @total) { panic("the search found a wrong answer") }
-    return if is_enough(@arrangement) { :satisfied } else { :exhausted }
+    met.add(@arrangement)
+    prove every answer: List<Int> {
+      if @leads_to(depth, answer) { met.has(answer) }
+    } by {
+      ends_at_answer(self, depth, answer)
+    }
+
+    return if met.size >= enough { :satisfied(@arrangement) } else { :exhausted }
+  }
+
+  spec entry = self
+  prove every answer: List<Int> {
+    if @leads_to(depth, answer) {
+      step.circle < answer.size
+        and @unused.has(answer[step.circle])
+        and @passes(step, answer[step.circle])
+    }
+  } by {
+    own_number_passes(self, depth, answer)
   }
 
   if effort <= 0 { return :out_of_effort }
@@ -76,37 +145,107 @@ fn Search.fill_from(
   count = end - first
   start = if count > 1 { rng.below(count) } else { 0 }
   for tried in 0..count {
+    invariant @is_back_at(entry, depth) and only_gains_answers(met, old met, plan.rules, @total)
+    invariant every answer: List<Int> {
+      every k in first..end {
+        if entry.leads_to(depth, answer)
+            and answer.get(step.circle) == entry.unused.get(k)
+            and tries_before(k - first, start, count) < tried {
+          met.has(answer)
+        }
+      }
+    }
+
     at = first + (start + tried) % count
+    prove at == first + if start + tried < count { start + tried } else { start + tried - count }
     number = @unused[at]
-    if not step.checks.all(check => {
-      check.later.divides(@lacking[check.equation] - check.weight * number)
-    }) {
+    if not @divides_evenly(step, number) {
+      prove not entry.passes(step, number)
       continue
     }
 
     @arrangement[step.circle] = @unused.remove(at)
-    for check in step.checks { @lacking[check.equation] -= check.weight * number }
-    ending = @fill_from(depth + 1, edit rng, edit effort, is_enough)
-    for check in step.checks { @lacking[check.equation] += check.weight * number }
+    subtract(edit @lacking, step.checks, number)
+    prove every answer: List<Int> {
+      if entry.leads_to(depth, answer) and answer.get(step.circle) == number {
+        @leads_to(depth + 1, answer)
+      }
+    } by {
+      stays_on_course(entry, self, depth, at, answer)
+    }
+
+    ending = @fill_from(depth + 1, edit rng, edit effort, edit met, enough)
+    subtract(edit @lacking, step.checks, -number)
     @unused.insert(at, number)
+    prove @lacking == entry.lacking and @unused == entry.unused
     if ending is not :exhausted { return ending }
   }
 
   :exhausted
 }
 
+fn Search.divides_evenly(self, step: Step, number: Int) -> Bool {
+  claim if @passes(step, number) { result }
+
+  step.checks.all(check => check.later.divides(@lacking[check.equation] - check.weight * number))
+}
+
+fn subtract(edit lacking: List<Int>, checks: [Check], number: Int) {
+  claim lacking.size == (old lacking).size
+  claim every index, amount in old lacking {
+    lacking[index] == amount - weight_in(checks, index) * number
+  }
+
+  for done, check in checks {
+    invariant lacking.size == (old lacking).size
+    invariant every index, amount in old lacking {
+      lacking[index] == amount - weight_in(checks[..done], index) * number
+    }
+
+    lacking[check.equation] -= check.weight * number
+  }
+}
+
 // The stretch of unused numbers that leave every equation within reach, if there are any.
 fn Search.candidates(self, step: Step) -> (Int, Int)? {
+  claim every at, number in @unused {
+    if @passes(step, number) { result is some((first, end)) and first <= at < end }
+  }
+
+  claim if result is some((first, end)) { 0 <= first <= end <= @unused.size }
+
   var first = 0, end: Int = @unused.size
   for earlier in step.above {
-    while first < end and @unused[first] < @arrangement[earlier] { first += 1 }
+    invariant @keeps_all(step, first, end)
+
+    while first < end and @unused[first] < @arrangement[earlier] {
+      invariant @keeps_all(step, first, end)
+
+      first += 1
+    }
   }
 
   for check in step.checks {
+    invariant @keeps_all(step, first, end)
+
     (least, most) = check.later.reach(@unused)
     (low, high) = (@lacking[check.equation] - most, @lacking[check.equation] - least)
-    while first < end and not (low <= check.weight * @unused[first] <= high) { first += 1 }
-    while first < end and not (low <= check.weight * @unused[end - 1] <= high) { end -= 1 }
+    prove every number in @unused {
+      if @passes(step, number) { low <= check.weight * number <= high }
+    }
+
+    while first < end and not (low <= check.weight * @unused[first] <= high) {
+      invariant @keeps_all(step, first, end)
+
+      first += 1
+    }
+
+    while first < end and not (low <= check.weight * @unused[end - 1] <= high) {
+      invariant @keeps_all(step, first, end)
+
+      end -= 1
+    }
+
     if first == end { return none }
   }
 

@@ -43,11 +43,7 @@ pub fn survey(plan: Plan, totals: [Int], enough: Size, effort: Int) -> List<Tall
     for index, edit tally in tallies {
       if left <= 0 or not tally.is_open(enough) { continue }
       edit met = answers[index]
-      ending = search.take_turn(plan, tally.total, turn, edit rng, edit left, answer => {
-        met.add(answer)
-        met.size >= enough
-      })
-
+      ending = search.take_turn(plan, tally.total, turn, edit rng, edit left, edit met, enough)
       tally.found = met.size
       tally.is_complete = ending is :exhausted
       if not tally.is_open(enough) { met = Set() }
