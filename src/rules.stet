@@ -41,6 +41,10 @@ pub spec fn is_answer(rules: Rules, arrangement: [Int], total: Int) -> Bool {
     and every line in rules.lines { line_total(line, arrangement) == total }
 }
 
+pub spec fn has_answer(rules: Rules, total: Int) -> Bool {
+  any arrangement: List<Int> { is_answer(rules, arrangement, total) }
+}
+
 pub proof fn is_a_reordering(rules: Rules, arrangement: [Int]) {
   require uses_each_once(rules.numbers, arrangement)
   claim is_permutation(arrangement, rules.numbers) and arrangement.sum() == rules.numbers.sum()

@@ -1,9 +1,12 @@
 // Works out which line totals are possible, and how many different answers each has.
+part proofs/totals
+
 import random
 import ./mistake { mistake }
 import ./numbers { Notation }
-import ./plan { Plan }
-import ./search
+import ./plan { Plan, has_kept_answer }
+import ./rules { Rules, has_answer, is_answer, line_total, same_members }
+import ./search { Answers }
 
 // Each of these takes memory and a search of its own.
 const max_sums = 2_000_000
@@ -11,17 +14,41 @@ const max_sums = 2_000_000
 // If it isn't complete, the total may have more answers than were found.
 pub data Tally { total: Int, found: Size, is_complete: Bool }
 
+// A total is called possible only if it has an answer, and impossible only if it has none.
+pub spec fn Tally.is_true_of(self, rules: Rules) -> Bool {
+  opaque
+  if @found > 0 {
+    has_answer(rules, @total)
+  } else {
+    not (@is_complete and has_answer(rules, @total))
+  }
+}
+
 // The totals that are worth a search, in rising order. No other total has an answer.
 pub fn candidates(plan: Plan) -> List<Int> {
-  length = plan.rules.lines.map(line => line.size).min() else panic("rules have a line")
+  claim if succeeds {
+    every total: Int {
+      if has_answer(plan.rules, total) { result.has(total) }
+    }
+  }
+
+  line = plan.rules.lines.min_by(each => each.size) else panic("rules have a line")
+  (length, numbers) = (line.size, plan.rules.numbers)
 
   // sums[n] has the sums of n different numbers, among those that the loop has reached.
   var sums = List.filled(length + 1, Set<Int>())
   sums[0].add(0)
-  for number in plan.rules.numbers {
-    for count in reverse 0..length {
-      longer = sums[count].map(sum => sum + number)
-      sums[count + 1].extend(longer)
+  for at, number in numbers {
+    invariant sums.size == length + 1
+    invariant every answer: List<Int> { has_sum_of(sums, on_line(numbers[..at], line, answer)) }
+
+    spec before = sums
+    add_to_each(edit sums, number)
+    prove every answer: List<Int> {
+      has_sum_of(sums, on_line(numbers[..at + 1], line, answer))
+    } by {
+      prove has_sum_of(before, on_line(numbers[..at], line, answer))
+      one_more_number(numbers, at, line, answer)
     }
 
     if sums.sum(set => set.size) > max_sums {
@@ -29,24 +56,74 @@ pub fn candidates(plan: Plan) -> List<Int> {
     }
   }
 
-  sums[length].keys().filter(total => plan.allows(total)).sorted()
+  prove every answer: List<Int>, total: Int {
+    if is_answer(plan.rules, answer, total) { sums[length].has(total) }
+  } by {
+    whole_line(plan.rules, line, answer, total)
+    prove has_sum_of(sums, on_line(numbers[..numbers.size], line, answer))
+  }
+
+  var allowed = List<Int>()
+  for total in sums[length] {
+    if plan.allows(total) { allowed.push(total) }
+  }
+
+  allowed.sorted()
+}
+
+// Keeps every sum, and adds the ones that have this number too.
+fn add_to_each(edit sums: List<Set<Int>>, number: Int) {
+  require sums.size > 0
+  claim sums.size == (old sums).size
+  claim every count, set in old sums {
+    every sum in set {
+      sums[count].has(sum) and (count + 1 == sums.size or sums[count + 1].has(sum + number))
+    }
+  }
+
+  for count in reverse 0..sums.size - 1 {
+    invariant sums.size == (old sums).size
+    invariant every k, set in old sums {
+      every sum in set {
+        sums[k].has(sum) and (k < count or k + 1 == sums.size or sums[k + 1].has(sum + number))
+      }
+    }
+
+    longer = sums[count].map(sum => sum + number)
+    sums[count + 1].extend(longer)
+  }
 }
 
 // Searches each total until it's exhausted, or has `enough` answers, or the effort is spent. The
 // totals take short turns that grow, so that neither a hard total nor an unlucky start holds up the
 // rest.
 pub fn survey(plan: Plan, totals: [Int], enough: Size, effort: Int) -> List<Tally> {
+  claim result.size == totals.size
+  claim every index, tally in result {
+    tally.total == totals[index] and tally.is_true_of(plan.rules)
+  }
+
   var tallies = totals.map(total => Tally { total, found: 0, is_complete: false })
   var answers = List.filled(totals.size, Set<List<Int>>())
   var rng = random.new(0), left = effort, turn = search.first_turn
   while left > 0 and tallies.any(tally => tally.is_open(enough)) {
-    for index, edit tally in tallies {
-      if left <= 0 or not tally.is_open(enough) { continue }
+    invariant are_sound(tallies, answers, totals, plan.rules)
+
+    for index, total in totals {
+      invariant are_sound(tallies, answers, totals, plan.rules)
+
+      if left <= 0 or not tallies[index].is_open(enough) { continue }
       edit met = answers[index]
-      ending = search.take_turn(plan, tally.total, turn, edit rng, edit left, edit met, enough)
-      tally.found = met.size
-      tally.is_complete = ending is :exhausted
+      ending = search.take_turn(plan, total, turn, edit rng, edit left, edit met, enough)
+      tally = Tally { total, found: met.size, is_complete: ending is :exhausted }
+      prove are_answers(met, plan.rules, total)
+      prove tally.is_true_of(plan.rules) by {
+        if met.size > 0 { prove is_answer(plan.rules, met.keys()[0], total) }
+        prove if has_answer(plan.rules, total) { has_kept_answer(plan.rules, plan.steps, total) }
+      }
+
       if not tally.is_open(enough) { met = Set() }
+      tallies[index] = tally
     }
 
     turn = search.next_turn(turn)
