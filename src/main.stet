@@ -63,15 +63,10 @@ fn read_description(figure: cli.File) -> Description {
   description.parse(text) catch e { fail mistake("{figure.text()}: {e.message}") }
 }
 
-fn totals_to_try(subject: Subject, plan: Plan, chosen: Text?) -> List<Int> {
-  word = chosen else return totals.candidates(plan)
-  if subject.notation.read_total(word) is some(total) { [total] } else { [] }
-}
-
 fn make(figure: cli.File, options: MakeOptions) {
   subject = Subject.new(read_description(figure), options.numbers)
   request = Request {
-    totals: totals_to_try(subject, Plan.new(subject.rules, []), options.total),
+    totals: subject.totals_to_try(Plan.new(subject.rules, []), options.total),
     count: options.count,
     level: options.level,
     seed: options.seed else Random.below(1_000_000),
@@ -109,9 +104,7 @@ fn explain(shortage: TooFew) -> Text {
 
 fn list_totals(figure: cli.File, options: TotalsOptions) {
   subject = Subject.new(read_description(figure), options.numbers)
-  plan = Plan.new(subject.rules, subject.symmetries)
-  choices = totals_to_try(subject, plan, options.total)
-  tallies = totals.survey(plan, choices, options.count_to, options.effort * effort_unit)
+  tallies = subject.survey(options.total, options.count_to, options.effort * effort_unit)
   circles = subject.rules.numbers.size.with_noun("circle", "circles")
   lines = subject.rules.lines.size.with_noun("line", "lines")
   symmetries = subject.symmetries.size.with_noun("symmetry", "symmetries")

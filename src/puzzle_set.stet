@@ -1,8 +1,8 @@
 // Gathers puzzles whose answers are all different, however they're turned or reflected.
 import random
-import ./plan { Plan }
+import ./plan { Plan, has_kept_answer }
 import ./puzzle { Level, Puzzle }
-import ./rules { Rules }
+import ./rules { Rules, has_answer }
 import ./search
 import ./symmetry { Symmetry, are_symmetries_of }
 
@@ -67,6 +67,9 @@ pub fn make(rules: Rules, symmetries: [Symmetry], request: Request) -> PuzzleSet
   proved require are_symmetries_of(rules, symmetries)
   claim if succeeds { result.puzzles.size == request.count }
   claim if succeeds { result.rules == rules and result.symmetries == symmetries }
+  claim if fails TooFew { found: 0, is_certain: true } {
+    every total in request.totals { not has_answer(rules, total) }
+  }
 
   // With the symmetries, the plan would always put the small numbers in the same places.
   plan = Plan.new(rules, [])
@@ -76,6 +79,11 @@ pub fn make(rules: Rules, symmetries: [Symmetry], request: Request) -> PuzzleSet
 
   var left = request.effort, turn = search.first_turn, next = 0, size_last_round = 0
   while set.puzzles.size < request.count {
+    invariant if set.puzzles.is_empty() {
+      taken.size == 0
+        and every total in request.totals { open.has(total) or not has_answer(rules, total) }
+    }
+
     if open.is_empty() or left <= 0 {
       fail TooFew { found: set.puzzles.size, is_certain: open.is_empty() }
     }
@@ -88,6 +96,8 @@ pub fn make(rules: Rules, symmetries: [Symmetry], request: Request) -> PuzzleSet
 
     one_more = taken.size + 1
     ending = search.take_turn(plan, open[next], turn, edit rng, edit left, edit taken, one_more)
+    prove if has_answer(rules, open[next]) { has_kept_answer(rules, plan.steps, open[next]) }
+    prove if ending is :exhausted and taken.size == 0 { not has_answer(rules, open[next]) }
     if ending is :satisfied(answer) {
       for move in symmetries { taken.add(symmetry.apply(move, answer)) }
       if not set.add(Puzzle.new(rules, answer, open[next], request.level, edit rng)) {

@@ -51,6 +51,7 @@ fn run(
 ) -> Ending {
   claim only_gains_answers(met, old met, plan.rules, total)
   claim if result is :exhausted { has_every_answer(met, plan, total) }
+  claim if result is not :satisfied(_) and (old met).size < enough { met.size < enough }
 
   if not plan.allows(total) { return :exhausted }
   var search = Search {
@@ -89,6 +90,7 @@ pub fn take_turn(
 ) -> Ending {
   claim only_gains_answers(met, old met, plan.rules, total)
   claim if result is :exhausted { has_every_answer(met, plan, total) }
+  claim if result is not :satisfied(_) and (old met).size < enough { met.size < enough }
 
   var allowance = min(turn, effort)
   effort -= allowance
@@ -107,6 +109,7 @@ fn Search.fill_from(
 ) -> Ending {
   claim @is_back_at(old self, depth)
   claim only_gains_answers(met, old met, @plan.rules, @total)
+  claim if result is not :satisfied(_) and (old met).size < enough { met.size < enough }
   claim if result is :exhausted {
     every answer: List<Int> {
       if (old self).leads_to(depth, answer) { met.has(answer) }
@@ -146,6 +149,7 @@ fn Search.fill_from(
   start = if count > 1 { rng.below(count) } else { 0 }
   for tried in 0..count {
     invariant @is_back_at(entry, depth) and only_gains_answers(met, old met, plan.rules, @total)
+    invariant if (old met).size < enough { met.size < enough }
     invariant every answer: List<Int> {
       every k in first..end {
         if entry.leads_to(depth, answer)

@@ -3,8 +3,10 @@ import ./description { Description }
 import ./figure { Figure }
 import ./numbers { Notation }
 import ./outline { Outline }
-import ./rules { Rules }
+import ./plan { Plan }
+import ./rules { Rules, has_answer }
 import ./symmetry { Symmetry, are_symmetries_of }
+import ./totals { Tally }
 
 pub type Subject {
   pub readonly title: Text,
@@ -20,6 +22,7 @@ pub type Subject {
 
 pub fn Subject.new(described: Description, chosen_numbers: Text?) -> Subject {
   claim if succeeds { identical(result.figure, described.figure) }
+  claim if succeeds and symmetry.find_all(described.figure) returns all { result.symmetries == all }
 
   figure = described.figure
   outline = Outline.of(figure)
@@ -32,4 +35,37 @@ pub fn Subject.new(described: Description, chosen_numbers: Text?) -> Subject {
     notation: set.notation,
     symmetries: symmetry.find_all(figure),
   }
+}
+
+// The chosen total, or else all that could have an answer.
+pub fn Subject.totals_to_try(self, plan: Plan, chosen: Text?) -> List<Int> {
+  proved require plan.rules == @rules
+  claim if succeeds and chosen is none {
+    every total: Int {
+      if has_answer(@rules, total) { result.has(total) }
+    }
+  }
+
+  word = chosen else return totals.candidates(plan)
+  if @notation.read_total(word) is some(total) { [total] } else { [] }
+}
+
+pub fn Subject.survey(self, chosen: Text?, enough: Size, effort: Int) -> List<Tally> {
+  claim if succeeds {
+    every tally in result { tally.is_true_of(@rules) }
+  }
+
+  // No other total is possible.
+  claim if succeeds and chosen is none {
+    every total: Int {
+      if has_answer(@rules, total) {
+        any tally in result {
+          tally.total == total and (tally.found > 0 or not tally.is_complete)
+        }
+      }
+    }
+  }
+
+  plan = Plan.new(@rules, @symmetries)
+  totals.survey(plan, @totals_to_try(plan, chosen), enough, effort)
 }

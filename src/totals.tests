@@ -61,3 +61,32 @@ test "a count that was cut short says so, and a search that was isn't called imp
   expect surveyed(plan, 5, 1)
     == "Undecided, so try a higher --effort: 26\nNo other total is possible.\n"
 }
+
+test "the report lists just the possible totals, and names each that's undecided" (
+  tallies: List<Tally>,
+) {
+  rows =
+    report(tallies, numbers.parse("1", 1).notation).lines().map(row => row.words().list().join(" "))
+  var expected = List<Text>(), undecided = List<Text>()
+  for tally in tallies {
+    match (tally.found > 0, tally.is_complete) {
+      (true, true) => expected.push("{tally.total} {tally.found.with_commas()}")
+      (true, false) => expected.push("{tally.total} {tally.found.with_commas()} or more")
+      (false, false) => undecided.push("{tally.total}")
+      (false, true) => {}
+    }
+  }
+
+  if not expected.is_empty() {
+    expected.insert(0, "Total Answers, not counting turns and reflections")
+  }
+
+  if not undecided.is_empty() {
+    expected.push("Undecided, so try a higher --effort: {undecided.join(", ")}")
+  }
+
+  expected.push(
+    if expected.is_empty() { "No total is possible." } else { "No other total is possible." }
+  )
+  expect rows == expected
+}
