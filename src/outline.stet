@@ -9,7 +9,27 @@ pub data Outline { centers: List<Point>, radius: F64, courses: List<List<Point>>
 // A line that comes within this share of the least gap between circles counts as touching one.
 const touching = 0.15
 
+// Each line has a course, which runs through the line's own circles and no others.
+pub spec fn Outline.shows(self, lines: [List<Size>]) -> Bool {
+  opaque
+  @courses.size == lines.size and every index, line in lines {
+    every circle, center in @centers {
+      line.has(circle) == any at in 1..@courses[index].size {
+        cuts(@courses[index][at - 1], @courses[index][at], center, @radius)
+      }
+    }
+  }
+}
+
+fn cuts(from: Point, to: Point, center: Point, radius: F64) -> Bool {
+  Segment { from, to }.distance_to(center) < radius
+}
+
 pub fn Outline.of(figure: Figure) -> Outline {
+  claim if succeeds {
+    result.shows(figure.line_circles()) and identical(result.centers, figure.centers())
+  }
+
   centers = figure.centers()
   gap = least_gap(figure)
   var radius = min(0.34 * gap, 0.11 * Bounds.around(centers).longer_side())
@@ -29,7 +49,35 @@ pub fn Outline.of(figure: Figure) -> Outline {
     courses.push(course)
   }
 
-  Outline { centers, radius, courses }
+  outline = Outline { centers, radius, courses }
+  if not outline.is_faithful_to(figure.line_circles()) {
+    fail mistake("the circles would be too small for their lines to meet them, so spread them out")
+  }
+
+  outline
+}
+
+fn Outline.is_faithful_to(self, lines: [List<Size>]) -> Bool {
+  claim result == @shows(lines)
+
+  if @courses.size != lines.size { return false }
+  for index, line in lines {
+    for circle, center in @centers {
+      if runs_through(@courses[index], center, @radius) != line.has(circle) { return false }
+    }
+  }
+
+  true
+}
+
+fn runs_through(course: [Point], center: Point, radius: F64) -> Bool {
+  claim result == any at in 1..course.size { cuts(course[at - 1], course[at], center, radius) }
+
+  for at in 1..course.size {
+    if cuts(course[at - 1], course[at], center, radius) { return true }
+  }
+
+  false
 }
 
 fn least_gap(figure: Figure) -> F64 {

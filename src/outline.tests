@@ -40,3 +40,20 @@ test "lines between the same two circles don't hide each other" {
   expect outline.courses[0].size == 2
   expect outline.courses[1][8].x * outline.courses[2][8].x < -0.01
 }
+
+test "an outline that's not the figure's is noticed" {
+  figure = figure_of("triangle-3")
+  (outline, lines) = (Outline.of(figure), figure.line_circles())
+  expect outline.is_faithful_to(lines)
+  expect not outline.is_faithful_to(lines.reversed()) and not outline.is_faithful_to(lines[1..])
+  expect not Outline { ..outline, radius: each(0.0, 9.0) }.is_faithful_to(lines)
+}
+
+test "a round ring that would slip past a tiny circle is refused" {
+  ring = "around A B C radius 1000 turned 1.5\nring A B C\n"
+  expect Outline.of(
+    figure_of(ring + "circle D at 0 0\ncircle E at 0 0.1\nline D E")
+  ) fails Mistake {
+    message: "the circles would be too small for their lines to meet them, so spread them out",
+  }
+}

@@ -39,6 +39,11 @@ const least_radius = 2.0
 
 // Without `chosen`, a page has as many puzzles as leave room to write, up to four.
 pub fn render(design: Design, puzzles: [Puzzle], chosen: PerPage?) -> List<Page> {
+  // The lines that are drawn are the lines that were solved.
+  proved require every puzzle in puzzles {
+    design.outline.shows(puzzle.rules.lines) and design.outline.centers.size == puzzle.clues.size
+  }
+
   per_page = chosen else design.best_per_page(puzzles)
   if design.smallest_radius(puzzles, per_page) < least_radius {
     advice = if per_page > 1 { "lower --per-page" } else { "spread the figure out more evenly" }
@@ -136,6 +141,16 @@ fn Design.card(self, side: Side, puzzle: Puzzle, number: Int, frame: Bounds) -> 
 }
 
 fn Design.entries(self, side: Side, puzzle: Puzzle) -> List<Entry> {
+  // A puzzle shows just the starting numbers, and its key shows the whole answer.
+  claim result.size == puzzle.answer.size
+  claim every circle, number in puzzle.answer {
+    match result[circle] {
+      :blank => side is :puzzles and puzzle.clues[circle] is none
+      :given(text) => puzzle.clues[circle] is not none and text == @written(number)
+      :found(text) => side is :key and puzzle.clues[circle] is none and text == @written(number)
+    }
+  }
+
   List.filled_by(puzzle.clues.size, circle => match (puzzle.clues[circle], side) {
     (some(clue), _) => Entry.given(@written(clue))
     (none, :key) => Entry.found(@written(puzzle.answer[circle]))

@@ -18,6 +18,7 @@ pub type Subject {
 }
   claim @rules.numbers.size == @figure.circles.size and @rules.lines.size == @figure.lines.size
   claim every index, line in @figure.lines { @rules.lines[index] == line.circles }
+  claim @outline.shows(@rules.lines) and @outline.centers.size == @rules.numbers.size
   claim are_symmetries_of(@rules, @symmetries)
 
 pub fn Subject.new(described: Description, chosen_numbers: Text?) -> Subject {
