@@ -35,6 +35,8 @@
   Circles under 4 mm across are refused.
 - A figure is refused if a circle is on no line, two circles are in one place, or a line runs through
   a circle that isn't on it. Lines that join the same two circles bow apart.
+- Lines take eight colors in turn, but two that meet end to end differ where they can, and most of all
+  if they're in a row.
 - Numbers, counted in their common denominator, are at most a billion in size, and so is that
   denominator. Coordinates are at most a million in size.
 - If any supplied number is a fraction, all are printed as fractions in lowest terms, such as 7/6.

@@ -70,6 +70,44 @@ pub fn scale_for(outline: Outline, space: Point) -> F64 {
   min(space.x / size.x, space.y / size.y)
 }
 
+// The lines take the colors in turn, but a line skips the color of one that it would seem to
+// continue.
+fn colors_of(courses: [List<Point>]) -> List<Int> {
+  var colors = List<Int>()
+  for index, course in courses {
+    var likeness = List.filled(line_colors.size, 0.0)
+    for earlier, color in colors {
+      likeness[color] = max(likeness[color], continuation(course, courses[earlier]))
+    }
+
+    in_turn = List.filled_by(line_colors.size, step => (index + step) % line_colors.size)
+    colors.push(in_turn.min_by(color => likeness[color]) else panic("there are colors"))
+  }
+
+  colors
+}
+
+// This is 0 unless the courses meet end to end, and rises to 2 as they come into a row.
+fn continuation(a: [Point], b: [Point]) -> F64 {
+  var most = 0.0
+  for (end, inward) in ends_of(a) {
+    for (other_end, other_inward) in ends_of(b) {
+      if end == other_end { most = max(most, 1.0 - inward.dot(other_inward)) }
+    }
+  }
+
+  most
+}
+
+// Each end of a course, and the direction in which the course leaves it.
+fn ends_of(course: [Point]) -> [(Point, Point); 2] {
+  (first, last) = (course[0], course[course.size - 1])
+  [
+    (first, (course[1] - first).normalize_or_zero()),
+    (last, (course[course.size - 2] - last).normalize_or_zero()),
+  ]
+}
+
 // Draws the figure as large as it fits, in the middle of the area.
 pub fn figure(outline: Outline, entries: [Entry], area: Bounds) -> Html {
   scale = scale_for(outline, area.high - area.low)
@@ -87,11 +125,12 @@ pub fn figure(outline: Outline, entries: [Entry], area: Bounds) -> Html {
       """)
   }
 
+  colors = colors_of(outline.courses)
   for index, course in outline.courses {
     on_paper = course.map(point => origin + point.times(stretch))
     points = on_paper.map(point => "{mm(point.x)},{mm(point.y)}").join(" ")
     parts.push("""
-      <polyline points="{points}" fill="none" stroke="{line_colors[index % line_colors.size]}" stroke-width="{mm(0.2 * radius)}" stroke-linejoin="round"/>
+      <polyline points="{points}" fill="none" stroke="{line_colors[colors[index]]}" stroke-width="{mm(0.2 * radius)}" stroke-linejoin="round"/>
 
       """)
   }

@@ -25,3 +25,17 @@ test "a wheel stands on a disc, and a triangle doesn't" {
 test "a long number shrinks to fit" {
   expect label("1234567890", vec2(0.0, 0.0), 5.0, 12.0, ink).text().contains(`font-size="2"`)
 }
+
+test "two lines that meet end to end in a row have different colors, so they don't look like one" {
+  rays = 2 * each(2..=20)
+  names = List.filled_by(rays, ray => "r{ray}")
+  lines = names.map(name => "line hub {name}").join("\n")
+  svg = drawn(
+    "circle hub at 0 0\naround {names.join(" ")} radius 9\n{lines}",
+    List.filled(rays + 1, Entry.blank),
+  )
+  strokes = svg.lines()
+    .filter(row => row.starts_with("<polyline"))
+    .map(row => row.cut_text("stroke=").1 else "")
+  for ray in 0..rays / 2 { expect strokes[ray] != strokes[ray + rays / 2] }
+}
