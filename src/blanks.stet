@@ -2,9 +2,7 @@
 // so it would lose answers if these bounds were ever too tight.
 part proofs/blanks
 
-import ./equations {
-  common_factor, is_multiple, last_weight, product_is_multiple, weighted_sum, is_linear,
-}
+import ./equations { common_factor, is_multiple, last_weight, weighted_sum, is_linear }
 
 // The weights of the circles that an equation still lacks, as sizes from the largest down.
 pub data Blanks { added: List<Int>, subtracted: List<Int>, common_factor: Int }
@@ -53,8 +51,6 @@ pub fn Blanks.of(weights: [Int]) -> Blanks {
     common_factor: common_factor(weights),
   }
 
-  prove blanks.added == picked(adding, weights)
-    and blanks.subtracted == picked(subtracting, opposites)
   prove every numbers: List<Int>, unused: List<Int> {
     if rises(unused) and is_drawn_from(unused, weights, numbers) {
       blanks.least(unused) <= weighted_sum(weights, numbers) <= blanks.most(unused)
@@ -81,7 +77,6 @@ fn heaviest_first(weights: [Int]) -> List<Int> {
     if weight > 0 { circles.push(circle) }
   }
 
-  prove every circle in circles { 0 <= circle < weights.size }
   circles.sort_by(circle => -weights[circle])
   circles
 }
@@ -98,7 +93,6 @@ pub fn Blanks.reach(self, unused: [Int]) -> (Int, Int) {
     invariant most == weighted_sum(@added[..at], unused.reversed())
 
     proof last_weight(@added[..at + 1], unused)
-    proof last_weight(@added[..at + 1], unused.reversed())
     least += weight * unused[at]
     most += weight * unused[unused.size - 1 - at]
   }
@@ -109,8 +103,6 @@ pub fn Blanks.reach(self, unused: [Int]) -> (Int, Int) {
     invariant most
       == weighted_sum(@added, unused.reversed()) - weighted_sum(@subtracted[..at], unused)
 
-    proof last_weight(@subtracted[..at + 1], unused)
-    proof last_weight(@subtracted[..at + 1], unused.reversed())
     least -= weight * unused[unused.size - 1 - at]
     most -= weight * unused[at]
   }

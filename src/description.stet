@@ -2,7 +2,7 @@
 import vectors { vec2 }
 import ./figure { Circle, Figure, Line }
 import ./geometry { Point, on_dial }
-import ./mistake { Mistake, mistake }
+import ./mistake { mistake }
 import ./placement
 
 const max_coordinate = 1_000_000.0

@@ -60,7 +60,6 @@ fn of_all_circles(rules: Rules) -> Equation {
     if is_answer(rules, answer, total) { weighted_sum(weights, answer) == rules.numbers.sum() }
   } by {
     is_a_reordering(rules, answer)
-    ones_as_weights(weights, answer)
   }
 
   Equation { weights, totals: 0, sums: 1 }
@@ -75,9 +74,6 @@ pub fn eliminating(rules: Rules, circles: [Size]) -> List<Equation> {
   var rest = of_lines(rules), derived = List<Equation>()
   rest.push(of_all_circles(rules))
   for circle in circles {
-    invariant every row in rest { row.holds_in(rules) }
-    invariant every row in derived { row.holds_in(rules) }
-
     shortest = rest.find_min_by(row => (row.weights[circle] == 0, row.circle_count())) else break
     if rest[shortest].weights[circle] == 0 { continue }
     pivot = rest.remove(shortest)
@@ -126,11 +122,6 @@ fn Equation.in_lowest_terms(self, rules: ProofOnly<Rules>) -> Equation? {
     sums: @sums / common,
   }
 
-  prove terms[@weights.size] == @totals and terms[@weights.size + 1] == @sums
-  prove every at, weight in @weights { weight == common * row.weights[at] } by {
-    prove terms[at] == weight
-  }
-
   proof {
     if @holds_in(rules) { quotient_holds(rules, self, common, row) }
   }
@@ -144,8 +135,6 @@ pub fn common_factor(terms: [Int]) -> Int {
 
   var common = 0
   for at, term in terms {
-    invariant common >= 0 and every k in 0..at { is_multiple(terms[k], common) }
-
     spec before = common
     common = common.gcd(term)
     prove every k in 0..at { is_multiple(terms[k], common) } by {

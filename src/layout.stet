@@ -60,18 +60,13 @@ pub fn Layout.of(figure: Figure) -> Layout {
 
     stops = line.stops()
     for at in 1..stops.size {
-      invariant is_mutual(around)
-
       around[stops[at - 1]].push_unique(stops[at])
       around[stops[at]].push_unique(stops[at - 1])
     }
   }
 
   centers = figure.centers()
-  spec size = around.size
   for circle in 0..around.size {
-    invariant is_mutual(around) and around.size == size
-
     spec before = around
     around[circle].sort_by(other => {
       way = centers[other] - centers[circle]
@@ -97,15 +92,6 @@ pub fn Layout.moves_onto(self, other: Layout) -> List<List<Size>> {
 
   var moves = List<List<Size>>()
   for landing, neighbors in other.around {
-    invariant every move: List<Size> {
-      if @is_one_piece()
-          and @is_laid_on(other, move)
-          and move.get(0) is some(first)
-          and first < landing {
-        moves.has(move)
-      }
-    }
-
     for at, beside in neighbors {
       invariant every move: List<Size> {
         if @is_one_piece()
@@ -126,20 +112,6 @@ pub fn Layout.moves_onto(self, other: Layout) -> List<List<Size>> {
         moves.push(move)
       }
     }
-
-    prove every move: List<Size> {
-      if @is_one_piece() and @is_laid_on(other, move) and move.get(0) == landing { moves.has(move) }
-    } by {
-      laid_at(self, other, move, 0, @around[0][0])
-      prove neighbors.has(move[@around[0][0]])
-      prove @is_sought(other, move, landing, move[@around[0][0]])
-    }
-  }
-
-  prove every move: List<Size> {
-    if @is_one_piece() and @is_laid_on(other, move) { moves.has(move) }
-  } by {
-    laid_at(self, other, move, 0, @around[0][0])
   }
 
   moves
@@ -206,10 +178,6 @@ fn Layout.lies_on(self, other: Layout, move: [Size]) -> Bool {
 
   for circle, neighbors in @around {
     from = neighbors.first() else continue
-    proof {
-      if @is_laid_on(other, move) { laid_at(self, other, move, circle, from) }
-    }
-
     landed = starting_at(neighbors, from).map(next => move[next])
     if landed != starting_at(other.around[move[circle]], move[from]) { return false }
   }

@@ -1,6 +1,6 @@
 // The numbers to place. Decimals and fractions are kept as whole counts of a common unit, so the
 // rest of the program adds only integers.
-import ./mistake { Mistake, mistake }
+import ./mistake { mistake }
 
 // This keeps every sum that the search forms far inside an Int.
 const max_units = 1_000_000_000

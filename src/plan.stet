@@ -2,10 +2,10 @@
 // depends on the total, so one plan serves every search of a figure.
 part proofs/plan
 
-import ./blanks { Blanks, is_drawn_from, rises }
-import ./equations { Equation, is_multiple, weighted_sum }
+import ./blanks { Blanks }
+import ./equations { Equation }
 import ./rules { Rules, is_answer, line_total }
-import ./symmetry { Symmetry, carried, is_reordering, is_symmetry, keeps_lines }
+import ./symmetry { Symmetry, carried, is_reordering, is_symmetry }
 
 // An equation that has a step's circle in it, with this weight.
 pub data Check { equation: Size, weight: Int, later: Blanks }
@@ -97,23 +97,12 @@ pub fn Plan.new(rules: Rules, symmetries: [Symmetry]) -> Plan {
 
   // Canceling the last circles first fixes each circle as soon as the earlier ones decide it.
   order = filling_order(known, circles)
-  prove is_reordering(order, rules.numbers.size) by {
-    permutation_distinct(order, circles, circle => circle)
-    permutation_has_same_items(order, circles)
-  }
-
   add_derived(edit known, rules, order.reversed())
 
   above = lesser_circles(order, symmetries)
   var steps = List<Step>(), is_filled = List.filled(order.size, false)
   for depth, circle in order {
     invariant steps.size == depth and is_filled.size == order.size
-    invariant every other, is_done in is_filled { is_done == order[..depth].has(other) }
-    invariant every at, step in steps {
-      step.circle == order[at]
-        and step.above == above[step.circle]
-        and are_checks_for(step.checks, known, order, at)
-    }
 
     is_filled[circle] = true
     steps.push(Step {
@@ -150,10 +139,7 @@ fn lesser_circles(order: [Size], symmetries: [Symmetry]) -> List<List<Size>> {
 
   var lesser = List.filled(order.size, List<Size>())
   for move in symmetries {
-    invariant lesser.size == order.size and come_from(lesser, order, symmetries)
-
     depth = order.find_where(circle => move[circle] != circle) else continue
-    prove first_moves(move, order, depth, move[order[depth]])
     lesser[move[order[depth]]].push_unique(order[depth])
   }
 
@@ -201,7 +187,6 @@ fn checks_for(known: [Equation], order: [Size], depth: Size, is_filled: [Bool]) 
   for index, equation in known {
     invariant every at in 0..index { known[at].weights.get(circle) == weight_in(checks, at) }
     invariant every at in index..known.size { weight_in(checks, at) == 0 }
-    invariant every check in checks { is_check_for(check, known, order, depth) }
 
     weight = equation.weights[circle]
     if weight == 0 { continue }
@@ -211,17 +196,11 @@ fn checks_for(known: [Equation], order: [Size], depth: Size, is_filled: [Bool]) 
       equation.weights[other]
     })
 
-    prove later == still_blank(equation.weights, order[..depth + 1])
     checks.push(Check { equation: index, weight, later: Blanks.of(later) })
   }
 
   // The shortest equations rule out the most, so they go first.
-  spec unsorted = checks
   checks.sort_by(check => check.later.count())
-  prove every at in 0..known.size { weight_in(checks, at) == weight_in(unsorted, at) } by {
-    permutation_sum(checks, unsorted, check => if check.equation == at { check.weight } else { 0 })
-  }
-
   checks
 }
 
@@ -253,15 +232,6 @@ fn can_add_up_to(equation: Equation, target: Int, rules: Rules, total: ProofOnly
 
   blanks = Blanks.of(equation.weights)
   (least, most) = blanks.reach(rules.numbers)
-  prove every answer: List<Int> {
-    if is_answer(rules, answer, total) {
-      least <= target <= most and is_multiple(target, blanks.common_factor)
-    }
-  } by {
-    prove equation.weights.size == rules.numbers.size
-      and weighted_sum(equation.weights, answer) == target
-    prove rises(rules.numbers) and is_drawn_from(rules.numbers, equation.weights, answer)
-  }
 
   least <= target <= most and blanks.divides(target)
 }

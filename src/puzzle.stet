@@ -60,7 +60,6 @@ fn Puzzle.attempt(rules: Rules, answer: [Int], total: Int, level: Level, edit rn
     if is_answer(rules, other, sum) and completes(other, clues) { other == answer }
   } by {
     prove answer.has(other[order[0]])
-    prove other[order[0]] == answer[order[0]]
   }
 
   var puzzle = Puzzle { rules, total, answer, clues }

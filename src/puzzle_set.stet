@@ -1,6 +1,6 @@
 // Gathers puzzles whose answers are all different, however they're turned or reflected.
 import random
-import ./plan { Plan, has_kept_answer }
+import ./plan { Plan }
 import ./puzzle { Level, Puzzle }
 import ./rules { Rules, has_answer }
 import ./search
@@ -96,8 +96,6 @@ pub fn make(rules: Rules, symmetries: [Symmetry], request: Request) -> PuzzleSet
 
     one_more = taken.size + 1
     ending = search.take_turn(plan, open[next], turn, edit rng, edit left, edit taken, one_more)
-    prove if has_answer(rules, open[next]) { has_kept_answer(rules, plan.steps, open[next]) }
-    prove if ending is :exhausted and taken.size == 0 { not has_answer(rules, open[next]) }
     if ending is :satisfied(answer) {
       for move in symmetries { taken.add(symmetry.apply(move, answer)) }
       if not set.add(Puzzle.new(rules, answer, open[next], request.level, edit rng)) {

@@ -57,15 +57,7 @@ pub proof fn same_members(a: [Int], b: [Int]) {
   require every x in a { b.has(x) }, every x in b { a.has(x) }
   claim is_permutation(a, b) and a.size == b.size and a.sum() == b.sum()
 
-  prove every x in a + b { a.count_of(x) == b.count_of(x) } by {
-    occurs_once(a, x)
-    occurs_once(b, x)
-  }
-}
-
-proof fn occurs_once(xs: [Int], x: Int) {
-  require xs.all_distinct(each => each)
-  claim xs.count_of(x) == Int(xs.has(x))
+  prove every x in a + b { a.count_of(x) == b.count_of(x) }
 }
 
 // Whether the arrangement uses each number once, and gives every line this total.

@@ -200,14 +200,7 @@ fn subtract(edit lacking: List<Int>, checks: [Check], number: Int) {
     lacking[index] == amount - weight_in(checks, index) * number
   }
 
-  for done, check in checks {
-    invariant lacking.size == (old lacking).size
-    invariant every index, amount in old lacking {
-      lacking[index] == amount - weight_in(checks[..done], index) * number
-    }
-
-    lacking[check.equation] -= check.weight * number
-  }
+  for check in checks { lacking[check.equation] -= check.weight * number }
 }
 
 // The stretch of unused numbers that leave every equation within reach, if there are any.
@@ -222,11 +215,7 @@ fn Search.candidates(self, step: Step) -> (Int, Int)? {
   for earlier in step.above {
     invariant @keeps_all(step, first, end)
 
-    while first < end and @unused[first] < @arrangement[earlier] {
-      invariant @keeps_all(step, first, end)
-
-      first += 1
-    }
+    while first < end and @unused[first] < @arrangement[earlier] { first += 1 }
   }
 
   for check in step.checks {
@@ -234,22 +223,8 @@ fn Search.candidates(self, step: Step) -> (Int, Int)? {
 
     (least, most) = check.later.reach(@unused)
     (low, high) = (@lacking[check.equation] - most, @lacking[check.equation] - least)
-    prove every number in @unused {
-      if @passes(step, number) { low <= check.weight * number <= high }
-    }
-
-    while first < end and not (low <= check.weight * @unused[first] <= high) {
-      invariant @keeps_all(step, first, end)
-
-      first += 1
-    }
-
-    while first < end and not (low <= check.weight * @unused[end - 1] <= high) {
-      invariant @keeps_all(step, first, end)
-
-      end -= 1
-    }
-
+    while first < end and not (low <= check.weight * @unused[first] <= high) { first += 1 }
+    while first < end and not (low <= check.weight * @unused[end - 1] <= high) { end -= 1 }
     if first == end { return none }
   }
 

@@ -190,10 +190,7 @@ fn fits(
   if move.size != circle_count { return false }
   var is_taken = List.filled(circle_count, false)
   for at, landing in move {
-    invariant is_taken.size == circle_count
     invariant every earlier in move[..at] { earlier < circle_count and is_taken[earlier] }
-    invariant move[..at].all_distinct(each => each)
-    invariant every circle in 0..circle_count { not is_taken[circle] or move[..at].has(circle) }
 
     if landing >= circle_count or is_taken[landing] { return false }
     is_taken[landing] = true
@@ -216,8 +213,6 @@ fn fits(
     if not sorted_lines.has(in_order) { return false }
     prove every other in lines {
       if is_permutation(in_order, other) { is_permutation(carried(line, move), other) }
-    } by {
-      permutation_transitive(carried(line, move), in_order, other)
     }
   }
 

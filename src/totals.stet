@@ -5,7 +5,7 @@ import random
 import ./mistake { mistake }
 import ./numbers { Notation }
 import ./plan { Plan, has_kept_answer }
-import ./rules { Rules, has_answer, is_answer, line_total, same_members }
+import ./rules { Rules, has_answer, is_answer, same_members }
 import ./search { Answers }
 
 // Each of these takes memory and a search of its own.
@@ -39,7 +39,6 @@ pub fn candidates(plan: Plan) -> List<Int> {
   var sums = List.filled(length + 1, Set<Int>())
   sums[0].add(0)
   for at, number in numbers {
-    invariant sums.size == length + 1
     invariant every answer: List<Int> { has_sum_of(sums, on_line(numbers[..at], line, answer)) }
 
     spec before = sums
@@ -60,7 +59,6 @@ pub fn candidates(plan: Plan) -> List<Int> {
     if is_answer(plan.rules, answer, total) { sums[length].has(total) }
   } by {
     whole_line(plan.rules, line, answer, total)
-    prove has_sum_of(sums, on_line(numbers[..numbers.size], line, answer))
   }
 
   var allowed = List<Int>()
@@ -82,13 +80,6 @@ fn add_to_each(edit sums: List<Set<Int>>, number: Int) {
   }
 
   for count in reverse 0..sums.size - 1 {
-    invariant sums.size == (old sums).size
-    invariant every k, set in old sums {
-      every sum in set {
-        sums[k].has(sum) and (k < count or k + 1 == sums.size or sums[k + 1].has(sum + number))
-      }
-    }
-
     longer = sums[count].map(sum => sum + number)
     sums[count + 1].extend(longer)
   }

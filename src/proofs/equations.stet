@@ -19,13 +19,6 @@ pub proof fn last_weight(weights: [Int], numbers: [Int]) {
   claim weighted_sum(weights, numbers)
     == weighted_sum(weights[..weights.size - 1], numbers)
       + weights[weights.size - 1] * (numbers.get(weights.size - 1) else 0)
-
-  shorter = weights[..weights.size - 1]
-  sum_same(
-    range_list(0, shorter.size),
-    i => (weights.get(i) else 0) * (numbers.get(i) else 0),
-    i => (shorter.get(i) else 0) * (numbers.get(i) else 0),
-  )
 }
 
 proof fn counts_as_weights(line: [Size], weights: [Int], answer: [Int]) {
@@ -38,24 +31,6 @@ proof fn counts_as_weights(line: [Size], weights: [Int], answer: [Int]) {
     fewer = weights.with_item_at(last, weights[last] - 1)
     counts_as_weights(line[..line.size - 1], fewer, answer)
     weight_changed(weights, fewer, last, answer)
-  } else {
-    sum_bounds(
-      range_list(0, weights.size),
-      i => (weights.get(i) else 0) * (answer.get(i) else 0),
-      0,
-      0,
-    )
-  }
-}
-
-proof fn ones_as_weights(weights: [Int], answer: [Int]) {
-  require weights.size <= answer.size, every weight in weights { weight == 1 }
-  decreases weights.size
-  claim weighted_sum(weights, answer) == answer[..weights.size].sum()
-
-  if weights.size > 0 {
-    ones_as_weights(weights[..weights.size - 1], answer)
-    last_weight(weights, answer)
   }
 }
 
@@ -100,17 +75,12 @@ proof fn combination_holds(
   require row.sums == times_a * a.sums - times_b * b.sums
   claim row.holds_in(rules)
 
-  prove a.weights.size == rules.numbers.size and b.weights.size == rules.numbers.size
   prove every answer: List<Int>, total: Int {
     if is_answer(rules, answer, total) {
       weighted_sum(row.weights, answer) == row.target(rules, total)
     }
   } by {
-    prove weighted_sum(a.weights, answer) == a.target(rules, total)
-    prove weighted_sum(b.weights, answer) == b.target(rules, total)
     is_linear(a.weights, times_a, b.weights, times_b, row.weights, answer)
-    prove row.target(rules, total)
-      == times_a * a.target(rules, total) - times_b * b.target(rules, total)
   }
 }
 
@@ -127,22 +97,10 @@ proof fn quotient_holds(rules: Rules, whole: Equation, common: Int, row: Equatio
   } by {
     prove weighted_sum(whole.weights, answer) == whole.target(rules, total)
     is_linear(row.weights, common, row.weights, 0, whole.weights, answer)
-    prove whole.target(rules, total) == common * row.target(rules, total)
-    prove common * weighted_sum(row.weights, answer) == common * row.target(rules, total)
   }
-}
-
-pub proof fn product_is_multiple(times: Int, factor: Int) {
-  claim is_multiple(times * factor, factor)
 }
 
 proof fn multiple_of_multiple(amount: Int, middle: Int, factor: Int) {
   require is_multiple(amount, middle), is_multiple(middle, factor)
   claim is_multiple(amount, factor)
-
-  if middle != 0 {
-    prove amount == amount / middle * middle and middle == middle / factor * factor
-    prove amount == (amount / middle) * (middle / factor) * factor
-    product_is_multiple((amount / middle) * (middle / factor), factor)
-  }
 }

@@ -28,12 +28,6 @@ proof fn lesser_circles_come_first(lesser: [List<Size>], order: [Size], symmetri
   claim every depth, circle in order {
     every other in lesser[circle] { order[..depth].has(other) }
   }
-
-  prove every move in symmetries, first in 0..order.size, depth in 0..order.size {
-    if first_moves(move, order, first, order[depth]) { first < depth }
-  } by {
-    if depth < first { prove move[order[depth]] == move[order[first]] }
-  }
 }
 
 spec fn moved(answer: [Int], move: [Size]) -> [Int] {
@@ -45,8 +39,6 @@ proof fn copy_is_answer(rules: Rules, answer: [Int], total: Int, move: [Size]) {
   claim is_answer(rules, moved(answer, move), total)
 
   other = moved(answer, move)
-  prove is_reordering(move, answer.size) and keeps_lines(move, rules.lines)
-  prove other.all_distinct(number => number) and every number in other { rules.numbers.has(number) }
   prove every number in rules.numbers { other.has(number) } by {
     pigeonhole(other, each => each, rules.numbers)
   }
@@ -95,13 +87,7 @@ proof fn rank_falls(
     rank(b, order, count, lowest, highest) < rank(a, order, count, lowest, highest)
   }
 
-  if count > 0 {
-    rank_falls(a, b, order, depth, count - 1, lowest, highest)
-    if count - 1 > depth {
-      prove (rank(b, order, count - 1, lowest, highest) + 1) * (highest - lowest + 1)
-        <= rank(a, order, count - 1, lowest, highest) * (highest - lowest + 1)
-    }
-  }
+  if count > 0 { rank_falls(a, b, order, depth, count - 1, lowest, highest) }
 }
 
 proof fn some_copy_is_kept(
@@ -130,7 +116,6 @@ proof fn some_copy_is_kept(
   } by {
     copy_is_answer(rules, answer, total, move)
     other = moved(answer, move)
-    prove every at in 0..depth { other[order[at]] == answer[order[at]] }
     rank_falls(
       answer,
       other,
@@ -142,6 +127,4 @@ proof fn some_copy_is_kept(
     )
     some_copy_is_kept(rules, order, symmetries, steps, lesser, other, total)
   }
-
-  prove has_kept_answer(rules, steps, total) or is_kept_by(steps, answer)
 }

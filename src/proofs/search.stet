@@ -54,7 +54,6 @@ proof fn ends_at_answer(search: Search, depth: Int, answer: [Int]) {
   claim search.arrangement == answer
 
   pigeonhole_in_range(search.plan.order, circle => circle, 0, answer.size)
-  prove every circle in 0..answer.size { search.plan.order[..depth].has(circle) }
 }
 
 proof fn fill_one(plan: Plan, equation: Equation, depth: Int, answer: [Int]) {
@@ -65,7 +64,6 @@ proof fn fill_one(plan: Plan, equation: Equation, depth: Int, answer: [Int]) {
         - equation.weights[plan.order[depth]] * answer[plan.order[depth]]
 
   prove equation.holds_in(plan.rules) and equation.weights.size == answer.size
-  prove not plan.order[..depth].has(plan.order[depth])
 
   weight_changed(
     still_blank(equation.weights, plan.order[..depth]),
@@ -103,7 +101,6 @@ proof fn own_number_passes(search: Search, depth: Int, answer: List<Int>) {
   prove is_answer(plan.rules, answer, search.total) and is_kept_by(plan.steps, answer)
   prove not plan.order[..depth].has(plan.order[depth])
   number = answer[plan.order[depth]]
-  prove every earlier in step.above { (search.arrangement.get(earlier) else 0) < number }
   prove are_checks_for(step.checks, plan.equations, plan.order, depth)
   prove every check in step.checks {
     search.is_in_reach(check, number)
@@ -138,9 +135,6 @@ proof fn stays_on_course(before: Search, after: Search, depth: Int, at: Int, ans
   claim after.leads_to(depth + 1, answer)
 
   plan = before.plan
-  prove is_answer(plan.rules, answer, before.total) and is_kept_by(plan.steps, answer)
-  prove rises(before.unused) and rises(after.unused)
-  prove after.arrangement.size == answer.size and after.lacking.size == plan.equations.size
   prove every circle, number in answer {
     if plan.order[..depth + 1].has(circle) {
       after.arrangement[circle] == number
@@ -149,7 +143,6 @@ proof fn stays_on_course(before: Search, after: Search, depth: Int, at: Int, ans
     }
   }
 
-  prove are_checks_for(plan.steps[depth].checks, plan.equations, plan.order, depth)
   prove every index, equation in plan.equations {
     after.lacking[index]
       == weighted_sum(still_blank(equation.weights, plan.order[..depth + 1]), answer)

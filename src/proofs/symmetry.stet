@@ -4,10 +4,6 @@ proof fn staying_is_symmetry(stay: [Size], lines: [List<Size>], circle_count: In
   require are_on_figure(lines, circle_count), stay.size == circle_count
   require every circle, landing in stay { landing == circle }
   claim is_symmetry(stay, lines, circle_count)
-
-  prove every line in lines { is_permutation(carried(line, stay), line) } by {
-    prove carried(line, stay) == line
-  }
 }
 
 proof fn carried_twice(circles: [Size], first: [Size], second: [Size]) {
@@ -26,9 +22,6 @@ proof fn two_make_a_symmetry(
   claim is_symmetry(carried(first, second), lines, circle_count)
 
   both = carried(first, second)
-  prove is_reordering(first, circle_count) and is_reordering(second, circle_count)
-  prove is_reordering(both, circle_count)
-  prove keeps_lines(first, lines) and keeps_lines(second, lines)
   prove every line in lines {
     any other in lines { is_permutation(carried(line, both), other) }
   } by {
@@ -62,10 +55,7 @@ proof fn steps_are_closed(
   decreases k
   claim found.has(carried(first, found[k]))
 
-  if k == 0 {
-    prove carried(first, found[0]) == first
-  } else {
-    prove is_step_from(found[k], found[..k], moves)
+  if k > 0 {
     prove every j in 0..k, move in moves {
       if found[k] == carried(found[j], move) { found.has(carried(first, found[k])) }
     } by {

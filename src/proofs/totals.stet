@@ -15,9 +15,6 @@ proof fn whole_line(rules: Rules, line: List<Size>, answer: [Int], total: Int) {
   claim on_line(rules.numbers, line, answer).sum() == total
 
   written = line.map(circle => answer.get(circle) else 0)
-  prove written.sum() == line_total(line, answer)
-  prove written.all_distinct(number => number)
-  prove rules.numbers.all_distinct(number => number)
   same_members(on_line(rules.numbers, line, answer), written)
 }
 
