@@ -5,6 +5,8 @@
   starting numbers leave one completion even among all totals.
 - Is an answer a repeat if it only swaps two circles of a line, or two spokes of a wheel? The spec
   names turns and reflections alone, so we count it as a different answer.
+- Is a nearly regular drawing a sketch of a regular figure, or lopsided on purpose? We take it for a
+  sketch, within the limits below, since that can't let a repeat into a set.
 - May a number be supplied twice? The spec says "a set", so we refuse that.
 
 ## Rules that must always hold
@@ -13,7 +15,8 @@
 3. The starting numbers leave one completion, and it's the one in the key.
 4. No two puzzles in a set have answers that are turns or reflections of each other.
 5. A total is called possible only if it has an answer, and impossible only if it has none.
-6. The picture shows the figure that I described: no line runs through a circle that isn't on it.
+6. The picture shows the figure that I described: each line runs through its own circles, and no others.
+7. Every puzzle has at least one starting number, and at least one blank.
 
 ## Other rules that a user would notice
 - A symmetry has to take lines to lines, as well as circles to circles. A line is matched by the
@@ -27,14 +30,14 @@
 - Those rules err toward too many symmetries, which lowers the counts but lets in no repeat and hides
   no total. A ring of 3 well inside an unjoined ring of 12 gets 72 and not 6. A figure that would get
   more than 100 for each circle is refused.
-- Every puzzle has at least one starting number, and at least one blank.
 - A set takes the possible totals in turn, in a random order. If there are too few different answers,
   nothing is saved.
 - Without `--seed`, each run makes a new set. The same seed and options make the same pages.
 - Without `--per-page`, a page has the most of 4, 2 or 1 puzzles that keeps circles 9 mm across.
   Circles under 4 mm across are refused.
 - A figure is refused if a circle is on no line, two circles are in one place, or a line runs through
-  a circle that isn't on it. Lines that join the same two circles bow apart.
+  a circle that isn't on it, or its circles are so small that a round ring slips past one. Lines that
+  join the same two circles bow apart.
 - Lines take eight colors in turn, but two that meet end to end differ where they can, and most of all
   if they're in a row.
 - Numbers, counted in their common denominator, are at most a billion in size, and so is that
