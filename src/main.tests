@@ -70,6 +70,20 @@ test "a star that's rounded to graph paper has the answers of a neat one" with s
   })
 }
 
+test "a long, thin cross that's sketched with a bow has the answers of a neat one" with scenarios {
+  // No circle is more than 1 from its place on a cross whose long line is at a height of 1.
+  var text = "line A B C D E\nline U C V\ncircle U at 8 3\ncircle V at 8 1\n"
+  for place in ["A at 0 0", "B at 4 1", "C at 8 2", "D at 12 1", "E at 16 0"] {
+    text.add("circle {place}\n")
+  }
+
+  with_tool(() => {
+    write_file("sketch", text)
+    expect run_command("totals sketch").stdout.starts_with("7 circles, 2 lines, 4 symmetries\n")
+    expect run_command("make sketch -n 37 -o a").stderr.contains("only 36 answers")
+  })
+}
+
 test "totals says nothing of other totals when it's asked about one" with scenarios {
   with_tool(() => {
     expect run_command("totals triangle-4 --total 20").stdout.ends_with("reflections\n   20  48\n")
