@@ -2,6 +2,7 @@ import random
 import ./figure { Line }
 import ./geometry { on_dial }
 import ./mistake { Mistake }
+import ./placement
 import ./samples { figure_of, square }
 
 fn count_of(text: Str) -> Int { find_all(figure_of(text)).size }
@@ -90,6 +91,60 @@ test "a sketch with the same layout, and each circle within a sixteenth of the w
   if slip > width_of(sketch.centers()) / 16.0 { return }
   found = find_all(sketch)
   expect find_all(neat).all(move => found.has(move))
+}
+
+// A row of circles with upright lines across it, which is the same above and below and at each end.
+// The row's inner circles are left to follow from the lines if `is_terse`.
+fn long_figure(edit rng: random.Rng, is_terse: Bool) -> Text {
+  half = 1 + rng.below(6)
+  var text = "line {List.filled_by(2 * half + 1, at => "m{at - half}").join(" ")}\n"
+  for x in -half..=half {
+    if x.abs() == half or not is_terse { text.add("circle m{x} at {x} 0\n") }
+  }
+
+  for away in rng.sample(List.filled_by(half, at => at), 1 + rng.below(min(half, 2))) {
+    height = F64(half) * (0.02 + 0.4 * rng.float())
+    for x in Set.of([away, -away]) {
+      text.add("circle u{x} at {x} {height}\ncircle d{x} at {x} -{height}\nline u{x} m{x} d{x}\n")
+    }
+  }
+
+  text
+}
+
+// The same promise, where the slips are as large as the figure's height and go together.
+test "a long figure that's sketched with a bow or a wave is safe" (seed: Int, is_terse: Bool) {
+  var rng = random.new(seed)
+  neat = figure_of(long_figure(edit rng, is_terse))
+  width = width_of(neat.centers())
+  (slip, waves, phase) = (width / 16.0, 2.0 * rng.float(), 360.0 * rng.float())
+  var places = neat.circles.map(circle => if circle.is_inferred {
+    none
+  } else {
+    swing = on_dial(slip, phase + 360.0 * waves * circle.center.x / width).y
+    some(circle.center + vec2(0.0, swing))
+  })
+
+  placement.fill_in(neat.lines, edit places)
+  var sketch = copy neat
+  for index, place in places {
+    sketch.circles[index].center = place else panic("it's between two others")
+  }
+
+  if not has_layout(sketch, Layout.of(neat)) { return }
+  (meant, found) = (find_all(neat).filter(move => is_rigid(move, neat.centers())), find_all(sketch))
+  expect meant.size == 4 and meant.all(move => found.has(move))
+}
+
+fn is_rigid(move: [Size], centers: [Point]) -> Bool {
+  for a, from in centers {
+    for b, to in centers {
+      change = distance(centers[move[a]], centers[move[b]]) - distance(from, to)
+      if change.abs() > 1e-9 { return false }
+    }
+  }
+
+  true
 }
 
 fn width_of(centers: [Point]) -> F64 {
