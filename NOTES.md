@@ -23,8 +23,10 @@
   circles that it joins, and not by how it bends. Leaving the figure as it is counts as a symmetry.
 - README.md says which sketches are safe. Two rules find a drawing's symmetries, and either will do:
   - The move keeps the order in which lines leave each circle, or reverses it for a reflection, and
-    changes no distance between placed circles by more than a quarter of the drawing's width. A line
-    is taken to head straight for its next circle. This only applies to a figure in one piece.
+    changes no distance between placed circles by more than a quarter of the drawing's width. It also
+    has to look more like a flip than a turn, or the other way round, unless it's within an eighth of
+    the width of one. A line is taken to head straight for its next circle. This only applies to a
+    figure in one piece.
   - Turned or reflected about its middle, as drawn or with any stretch undone, each circle lands
     within 0.45 of the least gap between circles. So any triangle with evenly spaced circles has six.
 - Those rules err toward too many symmetries, which lowers the counts but lets in no repeat and hides

@@ -4,7 +4,7 @@
 part proofs/symmetry
 
 import vectors { vec2 }
-import ./figure { Circle, Figure }
+import ./figure { Figure }
 import ./geometry { Point, distance }
 import ./layout { Layout }
 import ./mistake { mistake }
@@ -138,34 +138,53 @@ fn add_nearly_rigid(
 // outer one reverses the layout and may change no distance much, but it doesn't flip the figure
 // over.
 fn is_nearly_rigid(figure: Figure, move: [Size], is_reflection: Bool) -> Bool {
-  flips_over(move, centered(figure.centers())) == is_reflection
-    and keeps_distances(move, figure.circles)
-}
-
-fn flips_over(move: [Size], points: [Point]) -> Bool {
-  var across = vec2(0.0, 0.0), up = vec2(0.0, 0.0)
-  for circle, point in points {
-    across = across + points[move[circle]].scale(point.x)
-    up = up + points[move[circle]].scale(point.y)
+  // A small slip can send a crossing a long way, so inferred circles aren't measured.
+  var from = List<Point>(), to = List<Point>()
+  for index, circle in figure.circles {
+    landing = figure.circles[move[index]]
+    if circle.is_inferred or landing.is_inferred { continue }
+    from.push(circle.center)
+    to.push(landing.center)
   }
 
-  across.cross(up) < 0.0
+  // The slips in a thin figure can make a flip look more like a turn, so either will do if it's as
+  // near as two slips could leave it.
+  allowance = roughness * greatest_distance(figure.centers())
+  near = F64(from.size) * (allowance / 2.0).powi(2)
+  misfit(from, to, is_reflection) <= max(near, misfit(from, to, not is_reflection))
+    and keeps_distances(from, to, allowance)
 }
 
-// A small slip can send a crossing a long way, so inferred circles aren't measured.
-fn keeps_distances(move: [Size], circles: [Circle]) -> Bool {
-  var width = 0.0, change = 0.0
-  for index, a in circles {
-    for earlier, b in circles[..index] {
-      (new_a, new_b) = (circles[move[index]], circles[move[earlier]])
-      gap = distance(a.center, b.center)
-      width = max(width, gap)
-      if a.is_inferred or b.is_inferred or new_a.is_inferred or new_b.is_inferred { continue }
-      change = max(change, (distance(new_a.center, new_b.center) - gap).abs())
+// The sum of the squared distances by which the best turn, or the best reflection, misses.
+fn misfit(from: [Point], to: [Point], is_reflection: Bool) -> F64 {
+  var squares = 0.0, turn = vec2(0.0, 0.0)
+  targets = centered(to)
+  for index, point in centered(from) {
+    (start, target) = (if is_reflection { vec2(-point.x, point.y) } else { point }, targets[index])
+    squares += start.length_squared() + target.length_squared()
+    turn = turn + vec2(start.dot(target), start.cross(target))
+  }
+
+  squares - 2.0 * turn.length()
+}
+
+fn keeps_distances(from: [Point], to: [Point], allowance: F64) -> Bool {
+  for a in 0..from.size {
+    for b in 0..a {
+      if (distance(to[a], to[b]) - distance(from[a], from[b])).abs() > allowance { return false }
     }
   }
 
-  change <= roughness * width
+  true
+}
+
+fn greatest_distance(points: [Point]) -> F64 {
+  var most = 0.0
+  for index, point in points {
+    for other in points[..index] { most = max(most, distance(point, other)) }
+  }
+
+  most
 }
 
 // Returns the arrangement that the symmetry carries onto this one.

@@ -1,5 +1,5 @@
 import random
-import ./figure { Line }
+import ./figure { Circle, Line }
 import ./geometry { on_dial }
 import ./mistake { Mistake }
 import ./placement
