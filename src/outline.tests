@@ -41,6 +41,29 @@ test "lines between the same two circles don't hide each other" {
   expect outline.courses[1][8].x * outline.courses[2][8].x < -0.01
 }
 
+// Whether two courses run along each other for a stretch, so that the later one hides the earlier.
+fn overlap(a: [Point], b: [Point]) -> Bool {
+  for i in 1..a.size {
+    for j in 1..b.size {
+      under = Segment { from: a[i - 1], to: a[i] }
+      over = Segment { from: b[j - 1], to: b[j] }
+      shared = [under.from, under.to, over.from, over.to].filter(end => {
+        under.distance_to(end) < 1e-9 and over.distance_to(end) < 1e-9
+      })
+
+      if shared.any(end => distance(end, shared[0]) > 1e-6) { return true }
+    }
+  }
+
+  false
+}
+
+test "a line that doubles back through its own circle doesn't hide another line" {
+  row = "circle A at 0 0\ncircle B at 2 0\ncircle C at 4 0\n"
+  outline = Outline.of(figure_of(row + "line A B\nline A C B"))
+  expect not overlap(outline.courses[0], outline.courses[1])
+}
+
 test "an outline that's not the figure's is noticed" {
   figure = figure_of("triangle-3")
   (outline, lines) = (Outline.of(figure), figure.line_circles())
