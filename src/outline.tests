@@ -1,3 +1,4 @@
+import random
 import ./mistake { Mistake }
 import ./samples { figure_of, square }
 
@@ -62,6 +63,32 @@ test "a line that doubles back through its own circle doesn't hide another line"
   row = "circle A at 0 0\ncircle B at 2 0\ncircle C at 4 0\n"
   outline = Outline.of(figure_of(row + "line A B\nline A C B"))
   expect not overlap(outline.courses[0], outline.courses[1])
+}
+
+test "no line runs along another, whatever order they take their circles in" (seed: Int) {
+  // On so narrow a grid, many circles are in a row.
+  var rng = random.new(seed), text = ""
+  cells = rng.sample(List.filled_by(10, cell => cell), 3 + rng.below(4))
+  for cell in cells { text.add("circle {cell} at {cell % 5} {cell / 5}\n") }
+  var lines: List<List<Int>> = [copy cells]
+  for _ in 0..=rng.below(3) { lines.push(rng.sample(cells, 2 + rng.below(cells.size - 2))) }
+  rng.shuffle(edit lines)
+  for line in lines {
+    keyword = if line.size > 2 and rng.chance(0.3) { "ring" } else { "line" }
+    text.add("{keyword} {line.map(cell => "{cell}").join(" ")}\n")
+  }
+
+  outline = Outline.of(figure_of(text)) catch e {
+    expect e.message.contains(" runs through ")
+    return
+  }
+
+  // A line that's described twice sets no new rule, so it may be drawn once.
+  for a, over in outline.courses {
+    for b, under in outline.courses[..a] {
+      expect lines[a].sorted() == lines[b].sorted() or not overlap(under, over)
+    }
+  }
 }
 
 test "an outline that's not the figure's is noticed" {
