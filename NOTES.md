@@ -15,7 +15,8 @@
 3. The starting numbers leave one completion, and it's the one in the key.
 4. No two puzzles in a set have answers that are turns or reflections of each other.
 5. A total is called possible only if it has an answer, and impossible only if it has none.
-6. The picture shows the figure that I described: each line runs through its own circles, and no others.
+6. The picture shows the figure that I described: each line runs through its own circles, and no others,
+   and isn't hidden under another line.
 7. Every puzzle has at least one starting number, and at least one blank.
 
 ## Other rules that a user would notice
@@ -39,7 +40,7 @@
   Circles under 4 mm across are refused.
 - A figure is refused if a circle is on no line, two circles are in one place, or a line runs through
   a circle that isn't on it, or its circles are so small that a round ring slips past one. Lines that
-  join the same two circles bow apart.
+  run between the same two circles bow apart, even if one is only doubling back.
 - Lines take eight colors in turn, but two that meet end to end differ where they can, and most of all
   if they're in a row.
 - Numbers, counted in their common denominator, are at most a billion in size, and so is that

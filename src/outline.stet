@@ -35,7 +35,8 @@ pub fn Outline.of(figure: Figure) -> Outline {
   var radius = min(0.34 * gap, 0.11 * Bounds.around(centers).longer_side())
   var courses = List<List<Point>>(), uses = Map<(Size, Size), Int>()
   for line in figure.lines {
-    course = round_course(line, centers, gap) else straight_course(line, centers, edit uses)
+    course = round_course(line, centers, gap)
+      else straight_course(circles_passed(line, centers, gap), centers, edit uses)
     if nearest_stranger(line, course, centers) is some((stranger, clearance)) {
       if clearance < touching * gap {
         names = line.circles.map(circle => figure.circles[circle].name).join(" ")
@@ -127,14 +128,35 @@ fn round_course(line: Line, centers: [Point], gap: F64) -> List<Point>? {
   List.filled_by(121, step => middle + on_dial(radius, 3.0 * F64(step)))
 }
 
-// Where earlier lines already join two circles, this one bows aside so that it hides none of them.
-fn straight_course(line: Line, centers: [Point], edit uses: Map<(Size, Size), Int>) -> List<Point> {
+// The line's stops, along with any of its own circles that it runs through between two of them.
+fn circles_passed(line: Line, centers: [Point], gap: F64) -> List<Size> {
   stops = line.stops()
-  var course: List<Point> = [centers[stops[0]]]
+  var passed: List<Size> = [stops[0]]
+  for at in 1..stops.size {
+    way = Segment { from: centers[stops[at - 1]], to: centers[stops[at]] }
+    met = line.circles.filter(circle => {
+      circle != stops[at - 1] and way.distance_to(centers[circle]) < touching * gap
+    })
+
+    passed.append(met.sorted_by(circle => distance(way.from, centers[circle])))
+  }
+
+  passed
+}
+
+// Where earlier lines already join two circles, this one bows aside so that it hides none of them.
+// If it doubles back, it retraces its own course.
+fn straight_course(
+  stops: [Size],
+  centers: [Point],
+  edit uses: Map<(Size, Size), Int>,
+) -> List<Point> {
+  var course: List<Point> = [centers[stops[0]]], joined = Set<(Size, Size)>()
   for at in 1..stops.size {
     (from, to) = (stops[at - 1], stops[at])
     pair = (min(from, to), max(from, to))
-    edit earlier = uses.get_or_insert(pair, 0)
+    joined.add(pair)
+    earlier = uses.get(pair) else 0
     if earlier > 0 {
       lane = if earlier % 2 == 1 { (earlier + 1) / 2 } else { -earlier / 2 }
       aside = (centers[pair.1] - centers[pair.0]).perpendicular().scale(0.12 * F64(lane))
@@ -147,8 +169,8 @@ fn straight_course(line: Line, centers: [Point], edit uses: Map<(Size, Size), In
     }
 
     course.push(centers[to])
-    earlier += 1
   }
 
+  for pair in joined { uses.increment(pair) }
   course
 }
