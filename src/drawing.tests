@@ -30,12 +30,31 @@ test "two lines that meet end to end in a row have different colors, so they don
   rays = 2 * each(2..=20)
   names = List.filled_by(rays, ray => "r{ray}")
   lines = names.map(name => "line hub {name}").join("\n")
-  svg = drawn(
-    "circle hub at 0 0\naround {names.join(" ")} radius 9\n{lines}",
-    List.filled(rays + 1, Entry.blank),
-  )
-  strokes = svg.lines()
+  strokes = strokes_of("circle hub at 0 0\naround {names.join(" ")} radius 9\n{lines}")
+  for ray in 0..rays / 2 { expect strokes[ray] != strokes[ray + rays / 2] }
+}
+
+fn strokes_of(description: Str) -> List<Text> {
+  svg = drawn(description, figure_of(description).circles.map(_ => Entry.blank))
+  svg.lines()
     .filter(row => row.starts_with("<polyline"))
     .map(row => row.cut_text("stroke=").1 else "")
-  for ray in 0..rays / 2 { expect strokes[ray] != strokes[ray + rays / 2] }
+}
+
+test "two V's that meet at their points have different colors, so they don't look like an X" {
+  strokes = strokes_of("""
+    around NE SE SW NW radius 2 turned 45
+    circle o at 0 0
+    line NW o NE
+    line NW N NE
+    line W o E
+    line SW S SE
+    line NW W SW
+    line N o S
+    line NE E SE
+    line NW o SW
+    line SW o SE
+    line NE o SE
+    """)
+  expect strokes[0] != strokes[8]
 }
