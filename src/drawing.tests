@@ -1,3 +1,4 @@
+import random
 import ./samples { figure_of }
 
 fn drawn(description: Str, entries: [Entry]) -> Text {
@@ -57,4 +58,39 @@ test "two V's that meet at their points have different colors, so they don't loo
     line NE o SE
     """)
   expect strokes[0] != strokes[8]
+}
+
+// Where two lines of one color both end or bend, a pupil can't tell which arm belongs to which.
+test "lines that end or bend at the same circle differ in color, while there are colors left" (
+  seed: Int,
+) {
+  // Each line steps from circle to circle on a grid of five by five.
+  var rng = random.new(seed), text = "", used = Set<(Int, Int)>(), corners = List<Set<(Int, Int)>>()
+  for _ in 0..9 + rng.below(12) {
+    var cells: List<(Int, Int)> = [(rng.below(5), rng.below(5))]
+    var loose = Set.of(cells)
+    var way = (0, 0)
+    for _ in 0..=rng.below(3) {
+      here = cells[cells.size - 1]
+      near = List.filled_by(9, at => (here.0 + at % 3 - 1, here.1 + at / 3 - 1))
+      next = rng.choice(
+        near.filter(cell => 0 <= cell.0 < 5 and 0 <= cell.1 < 5 and not cells.has(cell))
+      ) else panic("a circle has three neighbors or more")
+      if way != (next.0 - here.0, next.1 - here.1) { loose.add(here) }
+      way = (next.0 - here.0, next.1 - here.1)
+      cells.push(next)
+    }
+
+    loose.add(cells[cells.size - 1])
+    corners.push(loose)
+    used.extend(cells)
+    text.add("line {cells.map(((x, y)) => "{x},{y}").join(" ")}\n")
+  }
+
+  for (x, y) in used { text.add("circle {x},{y} at {x} {y}\n") }
+  strokes = strokes_of(text)
+  for index, stroke in strokes {
+    met = List.filled_by(index, at => at).filter(at => corners[at].has_any(corners[index]))
+    expect met.size >= line_colors.size or met.all(at => strokes[at] != stroke)
+  }
 }
