@@ -41,8 +41,8 @@
 - A figure is refused if a circle is on no line, two circles are in one place, or a line runs through
   a circle that isn't on it, or its circles are so small that a round ring slips past one. Lines that
   run between the same two circles bow apart, even if one is only doubling back.
-- Lines take eight colors in turn, but two that meet end to end differ where they can, and most of all
-  if they're in a row.
+- Lines take eight colors in turn, but two that end or bend at the same circle differ where they can,
+  and most of all if one would seem to go on into the other.
 - Numbers, counted in their common denominator, are at most a billion in size, and so is that
   denominator. Coordinates are at most a million in size.
 - If any supplied number is a fraction, all are printed as fractions in lowest terms, such as 7/6.

@@ -72,12 +72,13 @@ pub fn scale_for(outline: Outline, space: Point) -> F64 {
 
 // The lines take the colors in turn, but a line skips the color of one that it would seem to
 // continue.
-fn colors_of(courses: [List<Point>]) -> List<Int> {
+fn colors_of(outline: Outline) -> List<Int> {
+  arms = outline.courses.map(course => loose_arms(course, outline.centers))
   var colors = List<Int>()
-  for index, course in courses {
+  for index, own in arms {
     var likeness = List.filled(line_colors.size, 0.0)
     for earlier, color in colors {
-      likeness[color] = max(likeness[color], continuation(course, courses[earlier]))
+      likeness[color] = max(likeness[color], continuation(own, arms[earlier]))
     }
 
     in_turn = List.filled_by(line_colors.size, step => (index + step) % line_colors.size)
@@ -87,25 +88,35 @@ fn colors_of(courses: [List<Point>]) -> List<Int> {
   colors
 }
 
-// This is 0 unless the courses meet end to end, and rises to 2 as they come into a row.
-fn continuation(a: [Point], b: [Point]) -> F64 {
+// A circle's center, and a direction in which a course leaves it.
+type Arm { center: Point, direction: Point }
+
+// This is 0 unless two arms meet, and rises to 2 as they come into a row.
+fn continuation(a: [Arm], b: [Arm]) -> F64 {
   var most = 0.0
-  for (end, inward) in ends_of(a) {
-    for (other_end, other_inward) in ends_of(b) {
-      if end == other_end { most = max(most, 1.0 - inward.dot(other_inward)) }
+  for arm in a {
+    for other in b {
+      if arm.center == other.center { most = max(most, 1.0 - arm.direction.dot(other.direction)) }
     }
   }
 
   most
 }
 
-// Each end of a course, and the direction in which the course leaves it.
-fn ends_of(course: [Point]) -> [(Point, Point); 2] {
-  (first, last) = (course[0], course[course.size - 1])
-  [
-    (first, (course[1] - first).normalize_or_zero()),
-    (last, (course[course.size - 2] - last).normalize_or_zero()),
-  ]
+// The arms at each circle where a course ends or bends. The eye can follow one that goes straight
+// on.
+fn loose_arms(course: [Point], centers: [Point]) -> List<Arm> {
+  var arms = List<Arm>()
+  for at, center in course {
+    if not centers.any(each => each == center) { continue }
+    directions = [at - 1, at + 1].filter_map(
+      beside => course.get(beside).map(point => (point - center).normalize_or_zero())
+    )
+    if directions is [back, on] and (back + on).length() < 1e-6 { continue }
+    for direction in directions { arms.push(Arm { center, direction }) }
+  }
+
+  arms
 }
 
 // Draws the figure as large as it fits, in the middle of the area.
@@ -125,7 +136,7 @@ pub fn figure(outline: Outline, entries: [Entry], area: Bounds) -> Html {
       """)
   }
 
-  colors = colors_of(outline.courses)
+  colors = colors_of(outline)
   for index, course in outline.courses {
     on_paper = course.map(point => origin + point.times(stretch))
     points = on_paper.map(point => "{mm(point.x)},{mm(point.y)}").join(" ")

@@ -60,37 +60,58 @@ test "two V's that meet at their points have different colors, so they don't loo
   expect strokes[0] != strokes[8]
 }
 
+type Cell = (Int, Int)
+
+// A line that steps from circle to circle on a grid of five by five.
+fn random_walk(edit rng: random.Rng) -> List<Cell> {
+  var cells: List<Cell> = [(rng.below(5), rng.below(5))]
+  for _ in 0..=rng.below(3) {
+    (x, y) = cells[cells.size - 1]
+    near = List.filled_by(9, at => (x + at % 3 - 1, y + at / 3 - 1))
+    free = near.filter(cell => 0 <= cell.0 < 5 and 0 <= cell.1 < 5 and not cells.has(cell))
+    cells.push(rng.choice(free) else panic("a circle has three neighbors or more"))
+  }
+
+  cells
+}
+
+fn ends_and_bends(cells: [Cell]) -> Set<Cell> {
+  var found = Set.of([cells[0], cells[cells.size - 1]])
+  for at in 1..cells.size - 1 {
+    (a, b, c) = (cells[at - 1], cells[at], cells[at + 1])
+    if (a.0 + c.0, a.1 + c.1) != (2 * b.0, 2 * b.1) { found.add(b) }
+  }
+
+  found
+}
+
 // Where two lines of one color both end or bend, a pupil can't tell which arm belongs to which.
 test "lines that end or bend at the same circle differ in color, while there are colors left" (
   seed: Int,
 ) {
-  // Each line steps from circle to circle on a grid of five by five.
-  var rng = random.new(seed), text = "", used = Set<(Int, Int)>(), corners = List<Set<(Int, Int)>>()
-  for _ in 0..9 + rng.below(12) {
-    var cells: List<(Int, Int)> = [(rng.below(5), rng.below(5))]
-    var loose = Set.of(cells)
-    var way = (0, 0)
-    for _ in 0..=rng.below(3) {
-      here = cells[cells.size - 1]
-      near = List.filled_by(9, at => (here.0 + at % 3 - 1, here.1 + at / 3 - 1))
-      next = rng.choice(
-        near.filter(cell => 0 <= cell.0 < 5 and 0 <= cell.1 < 5 and not cells.has(cell))
-      ) else panic("a circle has three neighbors or more")
-      if way != (next.0 - here.0, next.1 - here.1) { loose.add(here) }
-      way = (next.0 - here.0, next.1 - here.1)
-      cells.push(next)
-    }
-
-    loose.add(cells[cells.size - 1])
-    corners.push(loose)
-    used.extend(cells)
-    text.add("line {cells.map(((x, y)) => "{x},{y}").join(" ")}\n")
+  var rng = random.new(seed), text = "", lines = List<List<Cell>>()
+  for _ in 0..9 + rng.below(12) { lines.push(random_walk(edit rng)) }
+  for line in lines {
+    text.add("line {line.map(((x, y)) => "{x},{y}").join(" ")}\n")
   }
 
-  for (x, y) in used { text.add("circle {x},{y} at {x} {y}\n") }
+  for (x, y) in Set.of(lines.flat_map(line => line)) { text.add("circle {x},{y} at {x} {y}\n") }
+
+  // A line that bows aside bends on paper too, and that uses up colors.
+  corners = lines.map(line => ends_and_bends(line))
+  var on_paper = copy corners, steps = Set<List<Cell>>()
+  for index, line in lines {
+    for at in 1..line.size {
+      step = line[at - 1..at + 1].sorted()
+      if steps.has(step) { on_paper[index].extend(step) } else { steps.add(step) }
+    }
+  }
+
   strokes = strokes_of(text)
   for index, stroke in strokes {
-    met = List.filled_by(index, at => at).filter(at => corners[at].has_any(corners[index]))
-    expect met.size >= line_colors.size or met.all(at => strokes[at] != stroke)
+    if on_paper[..index].count(other => other.has_any(on_paper[index])) >= 8 { continue }
+    for earlier in 0..index {
+      expect strokes[earlier] != stroke or not corners[earlier].has_any(corners[index])
+    }
   }
 }
