@@ -70,3 +70,16 @@ test "a circle on two lines goes where they cross, before others are spaced" {
     """).figure
   expect is_at(figure, "cross", 2.0, 0.0) and is_at(figure, "near", 1.0, 0.0)
 }
+
+test "a circle goes where its lines cross, even if their ends have to be spaced first" {
+  figure = parse("""
+    around A B C radius 10
+    line A o a
+    line B o b
+    line C o c
+    line B a C
+    line C b A
+    line A c B
+    """).figure
+  expect is_at(figure, "o", 0.0, 0.0)
+}
