@@ -1,4 +1,5 @@
-import ./geometry { distance }
+import random
+import ./geometry { Segment, distance }
 
 fn complaint(text: Str) -> Text {
   _ = parse(text) catch e { return e.message }
@@ -82,4 +83,48 @@ test "a circle goes where its lines cross, even if their ends have to be spaced 
     line A c B
     """).figure
   expect is_at(figure, "o", 0.0, 0.0)
+}
+
+test "lines between evenly spaced circles are straight, whatever the order of the rows" (
+  seed: Int,
+) {
+  // Each of a box's sides has evenly spaced circles. Lines run across it from left to right, and
+  // from bottom to top, with a circle at each crossing and perhaps others before it.
+  var rng = random.new(seed)
+  (across, up) = (1 + rng.below(3), 1 + rng.below(3))
+  var rows: List<Text> = [
+    "circle A at 0 0",
+    "circle B at {10 + rng.below(5)} {rng.below(3)}",
+    "circle C at {10 + rng.below(5)} {10 + rng.below(5)}",
+    "circle D at {rng.below(3)} {10 + rng.below(5)}",
+  ]
+
+  for (from, side, to, used) in [
+    ("A", "l", "D", across),
+    ("B", "r", "C", across),
+    ("A", "b", "B", up),
+    ("D", "t", "C", up),
+  ] {
+    between = List.filled_by(used + rng.below(3), at => "{side}{at}")
+    rows.push("line {from} {between.join(" ")} {to}")
+  }
+
+  for y in 0..across {
+    inner = List.filled_by(up, x => if rng.chance(0.3) { "p{x},{y} {x},{y}" } else { "{x},{y}" })
+    rows.push("line l{y} {inner.join(" ")} r{y}")
+  }
+
+  for x in 0..up {
+    rows.push("line b{x} {List.filled_by(across, y => "{x},{y}").join(" ")} t{x}")
+  }
+
+  in_order = parse(rows.join("\n")).figure
+  rng.shuffle(edit rows)
+  figure = parse(rows.join("\n")).figure
+  expect in_order.circles.all(each => is_at(figure, each.name, each.center.x, each.center.y))
+  for line in figure.lines {
+    centers = line.circles.map(circle => figure.circles[circle].center)
+    whole = Segment { from: centers[0], to: centers[centers.size - 1] }
+    expect centers.all(center => whole.distance_to(center) < 1e-9)
+  }
 }
