@@ -4,17 +4,18 @@ import ./figure { Line }
 import ./geometry { Point, Segment }
 
 // The stretch of a line between the nearest placed circles on either side of one that has no place,
-// and how far along it that one would be if they were evenly spaced.
-type Gap { segment: Segment, fraction: F64 }
+// how far along it that one would be if they were evenly spaced, and all the circles that it holds.
+type Gap { segment: Segment, fraction: F64, circles: List<Size> }
 
 // Leaves out any circle that isn't between two placed ones on a line.
 pub fn fill_in(lines: [Line], edit places: List<Point?>) {
   while next_place(lines, places) is some((circle, center)) { places[circle] = center }
 }
 
-// Crossings go first, since they leave no choice.
+// Crossings go first, since they leave no choice. A gap that may yet be crossed is spaced last,
+// since the line that crosses it may only be waiting for its ends to be placed.
 fn next_place(lines: [Line], places: [Point?]) -> (Size, Point)? {
-  var evenly_spaced: (Size, Point)? = none
+  var spaceable = List<(Size, Gap)>()
   for circle, place in places {
     if place is not none { continue }
     gaps = lines.filter_map(line => gap_around(circle, line, places))
@@ -24,12 +25,19 @@ fn next_place(lines: [Line], places: [Point?]) -> (Size, Point)? {
       }
     }
 
-    if evenly_spaced is none and gaps.first() is some(gap) {
-      evenly_spaced = (circle, gap.segment.from.mix(gap.segment.to, gap.fraction))
-    }
+    if gaps.first() is some(gap) { spaceable.push((circle, gap)) }
   }
 
-  evenly_spaced
+  (circle, gap) = try spaceable.min_by(((_, each)) => each.may_be_crossed(lines))
+  (circle, gap.segment.from.mix(gap.segment.to, gap.fraction))
+}
+
+fn Gap.may_be_crossed(self, lines: [Line]) -> Bool {
+  @circles.any(circle => lines.count(line => is_inside(circle, line)) > 1)
+}
+
+fn is_inside(circle: Size, line: Line) -> Bool {
+  not line.is_ring and line.circles[1..line.circles.size - 1].has(circle)
 }
 
 fn gap_around(circle: Size, line: Line, places: [Point?]) -> Gap? {
@@ -43,5 +51,6 @@ fn gap_around(circle: Size, line: Line, places: [Point?]) -> Gap? {
       to: try places[line.circles[after]],
     },
     fraction: F64(at - before) / F64(after - before),
+    circles: line.circles[before + 1..after],
   }
 }
