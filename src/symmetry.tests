@@ -175,6 +175,23 @@ test "an inner ring isn't swapped with an outer one, however close they are" {
   expect count_of(two_rings + "line A a\nline B b\nline C c\nline D d") == 8
 }
 
+// Rings about one middle, each given as its number of circles and its radius.
+fn nested_rings(sizes: [(Int, F64)]) -> Text {
+  var text = ""
+  for ring, (count, radius) in sizes {
+    names = List.filled_by(count, at => "{ring},{at}").join(" ")
+    text.add("around {names} radius {radius}\nring {names}\n")
+  }
+
+  text
+}
+
+test "a ring can't be turned without the ring that's round it" {
+  expect count_of(nested_rings([(3, 1.0), (12, 4.0)])) == 6
+  expect count_of(nested_rings([(6, 1.0), (7, 2.0)])) == 2
+  expect count_of(nested_rings([(5, 1.0), (7, 2.0), (9, 3.0)])) == 2
+}
+
 test "a drawing whose moves would combine without end is refused" {
   // The line goes round in order but for one swap, so reversing it is nearly a reflection.
   names = List.filled_by(30, at => "c{at}")
