@@ -192,6 +192,33 @@ test "a ring can't be turned without the ring that's round it" {
   expect count_of(nested_rings([(5, 1.0), (7, 2.0), (9, 3.0)])) == 2
 }
 
+test "exact rings have just the turns and reflections that they all share" (seed: Int) {
+  var rng = random.new(seed), sizes = List<(Int, F64)>(), radius = 0.0, shared = 0
+  for _ in 0..2 + rng.below(3) {
+    count = 3 + rng.below(14)
+    radius += 0.5 + 3.0 * rng.float()
+    sizes.push((count, radius))
+    shared = shared.gcd(count)
+  }
+
+  expect count_of(nested_rings(sizes)) == 2 * shared
+}
+
+// Leaving out a move that isn't a turn or a reflection mustn't lose one that is.
+test "rings that are placed a little roughly keep their symmetries" (seed: Int) {
+  var rng = random.new(seed)
+  shared = 1 + rng.below(4)
+  (inner, outer) = (shared * (3 + rng.below(2)), shared * (3 + rng.below(3)))
+  neat = figure_of(nested_rings([(inner, 1.0), (outer, 2.0 + 2.0 * rng.float())]))
+  var sketch = copy neat
+  for edit circle in sketch.circles {
+    circle.center = circle.center + on_dial(0.01, 360.0 * rng.float())
+  }
+
+  found = find_all(sketch)
+  expect find_all(neat).all(move => found.has(move) or not is_rigid(move, neat.centers()))
+}
+
 test "a drawing whose moves would combine without end is refused" {
   // The line goes round in order but for one swap, so reversing it is nearly a reflection.
   names = List.filled_by(30, at => "c{at}")
