@@ -30,9 +30,10 @@
     figure in one piece.
   - Turned or reflected about its middle, as drawn or with any stretch undone, each circle lands
     within 0.45 of the least gap between circles. So any triangle with evenly spaced circles has six.
+    Such a move is left out if, alone or with one that fits better, it turns some circles and not
+    others, or turns them by different amounts.
 - Those rules err toward too many symmetries, which lowers the counts but lets in no repeat and hides
-  no total. A ring of 3 well inside an unjoined ring of 12 gets 72 and not 6. A figure that would get
-  more than 100 for each circle is refused.
+  no total. A figure that would get more than 100 for each circle is refused.
 - A set takes the possible totals in turn, in a random order. If there are too few different answers,
   nothing is saved.
 - Without `--seed`, each run makes a new set. The same seed and options make the same pages.

@@ -89,7 +89,9 @@ pub fn find_all(figure: Figure) -> List<Symmetry> {
 
   lines = figure.line_circles()
   sorted_lines = Set.of(lines.map(line => line.sorted()))
-  proposed = proposed_moves(figure)
+  measured =
+    measured_moves(figure).filter(move => fits(move, lines, sorted_lines, figure.circles.size))
+  proposed = with_layout_moves(without_clashes(measured, figure), figure)
   moves = proposed.filter(move => fits(move, lines, sorted_lines, figure.circles.size))
   prove every move in proposed {
     moves.has(move) or not is_symmetry(move, lines, figure.circles.size)
@@ -98,9 +100,55 @@ pub fn find_all(figure: Figure) -> List<Symmetry> {
   combinations_of(moves, proof_only(lines), figure.circles.size)
 }
 
-// Measuring finds the moves of a neat drawing, even one in several pieces. The layout finds those
-// of a sketch.
-fn proposed_moves(figure: Figure) -> List<Symmetry> {
+// Measuring finds the moves of a neat drawing, even one in several pieces.
+fn measured_moves(figure: Figure) -> List<Symmetry> {
+  drawn = centered(figure.centers())
+  var moves = moves_of(drawn)
+  if unstretched(drawn) is some(even) { moves.append(moves_of(even)) }
+  moves
+}
+
+// Measuring allows for slips, so it can turn an outer ring a step and leave a small inner one where
+// it was. The moves that fit best go first, and one is kept only if it could be a turn or a
+// reflection, both alone and with each of those.
+fn without_clashes(moves: [Symmetry], figure: Figure) -> List<Symmetry> {
+  drawn = centered(figure.centers())
+  points = unstretched(drawn) else drawn
+  ranked = moves.sorted_by(move => {
+    landed = move.map(circle => points[circle])
+    min(misfit(points, landed, false), misfit(points, landed, true))
+  })
+
+  var kept = List<Symmetry>()
+  for move in ranked {
+    if moves_in_step(move) and kept.all(other => moves_in_step(other.map(circle => move[circle]))) {
+      kept.push_unique(move)
+    }
+  }
+
+  kept
+}
+
+// When it's repeated, a reflection brings every circle home in two goes, and a turn brings them all
+// home at once, apart from one that stays in the middle.
+fn moves_in_step(move: [Size]) -> Bool {
+  goes = List.filled_by(move.size, circle => goes_to_return(move, circle))
+  most = goes.max() else panic("a figure has circles")
+  most <= 2 or goes.count(count => count < most) <= 1
+}
+
+fn goes_to_return(move: [Size], circle: Size) -> Int {
+  var goes = 1, at = move[circle]
+  while at != circle {
+    goes += 1
+    at = move[at]
+  }
+
+  goes
+}
+
+// The layout finds the moves of a sketch.
+fn with_layout_moves(measured: [Symmetry], figure: Figure) -> List<Symmetry> {
   claim every move: Symmetry, is_reflection: Bool {
     if keeps_layout(move, Layout.of(figure), is_reflection)
         and is_nearly_rigid(figure, move, is_reflection) {
@@ -108,10 +156,7 @@ fn proposed_moves(figure: Figure) -> List<Symmetry> {
     }
   }
 
-  drawn = centered(figure.centers())
-  var moves = moves_of(drawn)
-  if unstretched(drawn) is some(even) { moves.append(moves_of(even)) }
-
+  var moves = copy measured
   layout = Layout.of(figure)
   add_nearly_rigid(edit moves, layout.moves_onto(layout), figure, is_reflection: false)
   add_nearly_rigid(edit moves, layout.moves_onto(layout.mirrored()), figure, is_reflection: true)
