@@ -118,6 +118,15 @@ test "make saves nothing if there are too few answers" with scenarios {
   })
 }
 
+test "a shortage of one total isn't blamed on the figure" with scenarios {
+  with_tool(() => {
+    expect run_command("make triangle-4 --total 17 -n 20 -o a") == refusal(
+      1,
+      "the figure has only 16 answers with a total of 17, not counting turns and reflections, so lower --count",
+    )
+  })
+}
+
 test "an earlier set is replaced only on request, and then none of it is left" with scenarios {
   with_tool(() => {
     expect run_command("make triangle-3 --per-page 2 -o a").exit_code == 0
