@@ -127,6 +127,18 @@ test "a shortage of one total isn't blamed on the figure" with scenarios {
   })
 }
 
+test "what make says of a shortage is what totals lists, for the total that it names"
+    with scenarios {
+  option = each("", "--total 8", "--total 9", "--total 10.5", "--total 12")
+  with_tool(() => {
+    said = run_command("make triangle-3 {option} -n 9 -o a").stderr
+    named = said.cut_text("total of ").1.map(rest => "--total {rest.cut(',').0}")
+    rows = run_command("totals triangle-3 {named else ""}").stdout.lines()[1..]
+    listed = rows.sum(row => row.words().get(1)?.to_int() else 0)
+    expect said.contains(if listed == 0 { "no answer" } else { "only {listed} answer" })
+  })
+}
+
 test "an earlier set is replaced only on request, and then none of it is left" with scenarios {
   with_tool(() => {
     expect run_command("make triangle-3 --per-page 2 -o a").exit_code == 0
