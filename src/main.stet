@@ -92,10 +92,12 @@ fn make(figure: cli.File, options: MakeOptions) {
   )
 }
 
-fn explain(shortage: TooFew) -> Text {
-  answers = shortage.found.with_noun("answer", "answers")
+fn explain(shortage: TooFew, command: Command) -> Text {
+  chosen = if command is :make(_, options) { options.total } else { none }
+  scope = if chosen is some(total) { " with a total of {total}" } else { "" }
+  answers = shortage.found.with_noun("answer", "answers") + scope
   match (shortage.is_certain, shortage.found) {
-    (true, 0) => "there's no answer, so try other numbers or see `magic totals`"
+    (true, 0) => "there's no answer{scope}, so try other numbers or see `magic totals`"
     (true, _) =>
       "the figure has only {answers}, not counting turns and reflections, so lower --count"
     (false, _) => "the search gave up after finding {answers}, so try a higher --effort"
@@ -134,7 +136,7 @@ fn main() -> u8 {
   command = cli.read<Command>("magic") catch e { return cli.report(e) }
   run(command) catch e {
     return match e {
-      TooFew(shortage) => report(1, explain(shortage))
+      TooFew(shortage) => report(1, explain(shortage, command))
       Mistake(found) => report(2, found.message)
       io.Error(failure) => report(3, failure.unquoted())
     }

@@ -112,8 +112,10 @@ test "make saves nothing if there are too few answers" with scenarios {
       1,
       "the figure has only 4 answers, not counting turns and reflections, so lower --count",
     )
-    expect run_command("make triangle-4 --total 18 -o a")
-      == refusal(1, "there's no answer, so try other numbers or see `magic totals`")
+    expect run_command("make triangle-4 --total 18 -o a") == refusal(
+      1,
+      "there's no answer with a total of 18, so try other numbers or see `magic totals`",
+    )
     expect read_file("a/key-1.svg") is none
   })
 }
