@@ -27,6 +27,31 @@ test "a long number shrinks to fit" {
   expect label("1234567890", vec2(0.0, 0.0), 5.0, 12.0, ink).text().contains(`font-size="2"`)
 }
 
+// The widths of Helvetica Bold's characters from the space to the tilde, in thousandths of its
+// size.
+const bold_widths: List<Int> = [
+  278, 333, 474, 556, 556, 889, 722, 238, 333, 333, 389, 584, 278, 333, 278, 278, 556, 556, 556,
+  556, 556, 556, 556, 556, 556, 556, 333, 333, 584, 584, 584, 611, 975, 722, 722, 722, 722, 667,
+  611, 778, 722, 278, 556, 722, 611, 833, 722, 778, 667, 778, 722, 667, 611, 722, 667, 944, 667,
+  667, 611, 333, 278, 333, 584, 556, 333, 556, 611, 556, 611, 556, 333, 611, 611, 278, 278, 556,
+  278, 889, 611, 611, 611, 611, 389, 556, 333, 611, 556, 778, 556, 556, 500, 389, 280, 389, 584,
+]
+
+// How wide a title is printed in a room of 186 mm. Any other character is taken to be square, as
+// Chinese and Japanese ones are.
+fn printed_width(title: Str) -> F64 {
+  svg = label(title, vec2(0.0, 0.0), 9.0, 186.0, ink, "bold").text()
+  size = (svg.cut_text(`font-size="`).1 else "").cut('"').0.to_float() else panic("it has a size")
+  thousandths = title.char_list().sum(char => bold_widths.get(Int(char) - 32) else 1000)
+
+  // The size is rounded to a hundredth.
+  (size - 0.005) * F64(thousandths) / 1000.0
+}
+
+test "a long title in capitals stays on the page" {
+  expect printed_width("MONDAY MORNING HOMEWORK FOR ROOM TWO") <= 186.0
+}
+
 test "two lines that meet end to end in a row have different colors, so they don't look like one" {
   rays = 2 * each(2..=20)
   names = List.filled_by(rays, ray => "r{ray}")
