@@ -52,6 +52,12 @@ test "a long title in capitals stays on the page" {
   expect printed_width("MONDAY MORNING HOMEWORK FOR ROOM TWO") <= 186.0
 }
 
+test "a title of any characters fits its room" {
+  codes = List.filled_by(bold_widths.size, at => u32(32 + at)) + [0xc6, 0x416, 0x9b54]
+  char = Char.of(each(codes)) else panic("it's a character")
+  expect printed_width("{char}".repeat(each(1, 25, 60))) <= 186.0
+}
+
 test "two lines that meet end to end in a row have different colors, so they don't look like one" {
   rays = 2 * each(2..=20)
   names = List.filled_by(rays, ray => "r{ray}")
