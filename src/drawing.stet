@@ -18,7 +18,20 @@ pub type Entry = blank | given(Text) | found(Text)
 pub fn mm(length: F64) -> Text { length.to_fixed(2).without_trailing_zeros() }
 
 // About how wide a text is, for each millimeter of font size. It errs on the wide side.
-pub fn width_of(text: Str) -> F64 { 0.6 * F64(text.char_count()) }
+pub fn width_of(text: Str) -> F64 {
+  F64(text.char_list().sum(char => percent_wide(char))) / 100.0
+}
+
+fn percent_wide(char: Char) -> Int {
+  match char {
+    ' ' => 30
+    'M' | 'W' | 'm' | 'w' | '%' | '@' => 100
+    'A'..='Z' | '&' => 80
+    'a'..='z' | '?' => 62
+    '!'..='~' | '−' => 60
+    else => 100
+  }
+}
 
 // Text that's centered on a point, and made smaller if it would be wider than `room`.
 pub fn label(
