@@ -89,9 +89,7 @@ pub fn find_all(figure: Figure) -> List<Symmetry> {
 
   lines = figure.line_circles()
   sorted_lines = Set.of(lines.map(line => line.sorted()))
-  measured =
-    measured_moves(figure).filter(move => fits(move, lines, sorted_lines, figure.circles.size))
-  proposed = with_layout_moves(without_clashes(measured, figure), figure)
+  proposed = proposed_moves(figure)
   moves = proposed.filter(move => fits(move, lines, sorted_lines, figure.circles.size))
   prove every move in proposed {
     moves.has(move) or not is_symmetry(move, lines, figure.circles.size)
@@ -100,12 +98,32 @@ pub fn find_all(figure: Figure) -> List<Symmetry> {
   combinations_of(moves, proof_only(lines), figure.circles.size)
 }
 
-// Measuring finds the moves of a neat drawing, even one in several pieces.
+// Measuring finds the moves of a neat drawing, even one in several pieces. The layout finds those
+// of a sketch.
+fn proposed_moves(figure: Figure) -> List<Symmetry> {
+  claim every move: Symmetry, is_reflection: Bool {
+    if keeps_layout(move, Layout.of(figure), is_reflection)
+        and is_nearly_rigid(figure, move, is_reflection) {
+      result.has(move)
+    }
+  }
+
+  var moves = without_clashes(measured_moves(figure), figure)
+  layout = Layout.of(figure)
+  add_nearly_rigid(edit moves, layout.moves_onto(layout), figure, is_reflection: false)
+  add_nearly_rigid(edit moves, layout.moves_onto(layout.mirrored()), figure, is_reflection: true)
+  moves
+}
+
+// Only moves that take lines to lines are listed, since no other may rule one out as a clash.
 fn measured_moves(figure: Figure) -> List<Symmetry> {
   drawn = centered(figure.centers())
   var moves = moves_of(drawn)
   if unstretched(drawn) is some(even) { moves.append(moves_of(even)) }
-  moves
+
+  lines = figure.line_circles()
+  sorted_lines = Set.of(lines.map(line => line.sorted()))
+  moves.filter(move => fits(move, lines, sorted_lines, figure.circles.size))
 }
 
 // Measuring allows for slips, so it can turn an outer ring a step and leave a small inner one where
@@ -145,22 +163,6 @@ fn goes_to_return(move: [Size], circle: Size) -> Int {
   }
 
   goes
-}
-
-// The layout finds the moves of a sketch.
-fn with_layout_moves(measured: [Symmetry], figure: Figure) -> List<Symmetry> {
-  claim every move: Symmetry, is_reflection: Bool {
-    if keeps_layout(move, Layout.of(figure), is_reflection)
-        and is_nearly_rigid(figure, move, is_reflection) {
-      result.has(move)
-    }
-  }
-
-  var moves = copy measured
-  layout = Layout.of(figure)
-  add_nearly_rigid(edit moves, layout.moves_onto(layout), figure, is_reflection: false)
-  add_nearly_rigid(edit moves, layout.moves_onto(layout.mirrored()), figure, is_reflection: true)
-  moves
 }
 
 fn add_nearly_rigid(
