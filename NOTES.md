@@ -7,6 +7,13 @@
   names turns and reflections alone, so we count it as a different answer.
 - Is a nearly regular drawing a sketch of a regular figure, or lopsided on purpose? We take it for a
   sketch, within the limits below, since that can't let a repeat into a set.
+- Should a rough sketch in several pieces, or one whose lines leave a circle in the wrong order, be
+  refused? It can lose symmetries, and so let a repeat into a set. We accept it, and README.md warns.
+- Should lines have dashes or labels as well as colors? Lines that end or bend at the same circle are
+  told apart by color alone, which fails on a black-and-white printer, or if more than eight meet
+  there. We print them anyway. No ready-made figure needs its colors.
+- Should `--replace` keep the old set until the new one is saved? We remove it first, so a full disk
+  or a kill can leave part of either set.
 - May a number be supplied twice? The spec says "a set", so we refuse that.
 
 ## Rules that must always hold
@@ -50,4 +57,6 @@
 - If a line's numbers have millions of different sums, the total has to be given by `--total`.
 - A folder that has pages named puzzles-N.svg or key-N.svg is refused without `--replace`, which
   removes all such pages first. Other files are left alone.
+- A comment at the end of a row needs a space after its `#`, so that a title can have `#2` in it.
+- A circle that's only on rings needs a place of its own.
 - A ready-made name wins over a file of that name, which can be given as `./star-6`.
