@@ -1,20 +1,13 @@
 # Notes
 
 ## Open questions
-- Does "one completion" count on the pupil being told the total? We take the stricter reading: the
-  starting numbers leave one completion even among all totals.
-- Is an answer a repeat if it only swaps two circles of a line, or two spokes of a wheel? The spec
-  names turns and reflections alone, so we count it as a different answer.
-- Is a nearly regular drawing a sketch of a regular figure, or lopsided on purpose? We take it for a
-  sketch, within the limits below, since that can't let a repeat into a set.
-- Should a rough sketch in several pieces, or one whose lines leave a circle in the wrong order, be
-  refused? It can lose symmetries, and so let a repeat into a set. We accept it, and README.md warns.
+- Should a rough sketch in several pieces be refused? It can lose symmetries, and so let a repeat
+  into a set. We accept it, and README.md warns.
 - Should lines have dashes or labels as well as colors? Lines that end or bend at the same circle are
   told apart by color alone, which fails on a black-and-white printer, or if more than eight meet
   there. We print them anyway. No ready-made figure needs its colors.
 - Should `--replace` keep the old set until the new one is saved? We remove it first, so a full disk
   or a kill can leave part of either set.
-- May a number be supplied twice? The spec says "a set", so we refuse that.
 
 ## Rules that must always hold
 1. Every number that I supply is used exactly once: it's either filled in or in the bank.
@@ -27,6 +20,11 @@
 7. Every puzzle has at least one starting number, and at least one blank.
 
 ## Other rules that a user would notice
+- One completion means one among all totals, and not just with the total that's printed.
+- Answers that only swap two circles of a line, or two spokes of a wheel, are different answers.
+- A nearly regular drawing is taken for a regular one, within the limits below.
+- A sketch whose lines leave a circle in the wrong order is accepted, though it can lose symmetries.
+- A number that's supplied twice is refused.
 - A symmetry has to take lines to lines, as well as circles to circles. A line is matched by the
   circles that it joins, and not by how it bends. Leaving the figure as it is counts as a symmetry.
 - README.md says which sketches are safe. Two rules find a drawing's symmetries, and either will do:
