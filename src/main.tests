@@ -1,5 +1,7 @@
 // These tests run the real main on a simulated machine.
-import server/scenarios { CommandResult, check_concurrent, read_file, run_command, write_file }
+import server/scenarios {
+  CommandResult, check_concurrent, main_host, read_file, run_command, write_file,
+}
 
 fn with_tool(scene: fn()) { scenarios.run(main, autostart: false, scene) }
 
@@ -166,5 +168,33 @@ test "a folder that can't be made is reported" with scenarios {
   with_tool(() => {
     write_file("a", "")
     expect run_command("make triangle-3 -o a").exit_code == 3
+  })
+}
+
+test "a folder with a page's name stops --replace, and the old set stays" with scenarios {
+  with_tool(() => {
+    write_file("s/key-1.svg", "old key\n")
+    write_file("s/puzzles-1.svg", "old puzzles\n")
+    write_file("s/key-9.svg/note.txt", "mine\n")
+    ran = run_command("make star-6 --seed 1 -o s --replace")
+    expect ran.exit_code == 3 and ran.stdout == "" and ran.stderr.contains("key-9.svg")
+    expect read_file("s/key-1.svg") == "old key\n"
+    expect read_file("s/puzzles-1.svg") == "old puzzles\n"
+    expect read_file("s/key-9.svg/note.txt") == "mine\n"
+    expect run_command("make star-6 --seed 1 -o s")
+      == refusal(2, "the folder already has key-1.svg, so choose another --out or add --replace")
+  })
+}
+
+test "the old set stays if --replace can't write a page" with scenarios {
+  with_tool(() => {
+    expect run_command("make star-6 -n 12 --seed 1 -o s").exit_code == 0
+    before = main_host().edit_disk(disk => {
+      disk.max_file_size = 1000
+      copy disk.files
+    })
+
+    expect run_command("make star-6 -n 12 --seed 2 -o s --replace").exit_code == 3
+    expect main_host().edit_disk(disk => disk.files == before)
   })
 }
