@@ -6,8 +6,6 @@
 - Should lines have dashes or labels as well as colors? Lines that end or bend at the same circle are
   told apart by color alone, which fails on a black-and-white printer, or if more than eight meet
   there. We print them anyway. No ready-made figure needs its colors.
-- Should `--replace` keep the old set until the new one is saved? We remove it first, so a full disk
-  or a kill can leave part of either set.
 
 ## Rules that must always hold
 1. Every number that I supply is used exactly once: it's either filled in or in the bank.
@@ -18,6 +16,8 @@
 6. The picture shows the figure that I described: each line runs through its own circles, and no others,
    and isn't hidden under another line.
 7. Every puzzle has at least one starting number, and at least one blank.
+8. `--replace` takes away none of my old set until all of the new one is written.
+9. However a run ends, it never leaves a page of puzzles without its own key, or pages of two sets.
 
 ## Other rules that a user would notice
 - One completion means one among all totals, and not just with the total that's printed.
@@ -54,7 +54,11 @@
 - If any supplied number is a fraction, all are printed as fractions in lowest terms, such as 7/6.
 - If a line's numbers have millions of different sums, the total has to be given by `--total`.
 - A folder that has pages named puzzles-N.svg or key-N.svg is refused without `--replace`, which
-  removes all such pages first. Other files are left alone.
+  removes all such pages. Other files are left alone.
+- New pages wait in the subfolder .magic-drafts, so the disk needs room for both sets. A run that's
+  killed may leave that subfolder, and the next one that writes pages there removes it.
+- A run that made the `--out` folder removes it again if it can't write its pages. Any folders that
+  it made above that one stay, since the program may change nothing outside `--out`.
 - A comment at the end of a row needs a space after its `#`, so that a title can have `#2` in it.
 - A circle that's only on rings needs a place of its own.
 - A ready-made name wins over a file of that name, which can be given as `./star-6`.

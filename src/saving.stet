@@ -1,7 +1,11 @@
-// Saves a set's pages in a folder, which never holds pages of two sets.
-import io
+// Saves a set's pages in a folder, which never holds pages of two sets, or puzzles without their
+// key.
+import io { Folder }
 import ./mistake { mistake }
 import ./pages { Page }
+
+// A new set waits in this subfolder until all of it is written. A run that's killed may leave it.
+const drafts = ".magic-drafts"
 
 fn is_page_name(name: Str) -> Bool {
   (side, rest) = name.cut('-')
@@ -9,22 +13,78 @@ fn is_page_name(name: Str) -> Bool {
   side is "puzzles" | "key" and number.parse_digits(10) is not none
 }
 
-pub fn save(folder: Path, pages: [Page], may_replace: Bool) {
-  claim if not may_replace { io.remove never called }
+fn page_name(side: Str, index: Int, page_count: Int) -> Text {
+  "{side}-{(index + 1).zero_pad("{page_count}".size)}.svg"
+}
 
-  io.make_folders(folder)
-  _lock = io.lock("{folder}/")
-  earlier = io.list_names(folder).filter(name => is_page_name(name))
-  if may_replace {
-    for name in earlier { io.remove("{folder}/{name}") }
-  } else if earlier.first() is some(name) {
+fn draft_of(name: Str) -> Text { "{drafts}/{name}.part" }
+
+pub fn save(path: Path, pages: [Page], may_replace: Bool) {
+  claim if not may_replace { Folder.remove never called }
+  claim before Folder.remove_tree(_, removed, _) { removed == drafts }
+
+  // Nothing of the old set is removed, or has a page moved over it, until the new one is written.
+  claim before Folder.remove(_, _, _) { write_drafts returned _ }
+  claim before Folder.rename(_, _, _, _, _) { write_drafts returned _ }
+
+  was_there = io.exists(path)
+  folder = Folder.open_or_create(path)
+  _lock = folder.lock()
+  earlier = folder.list_names().filter(name => is_page_name(name))
+  if not may_replace and earlier.first() is some(name) {
     fail mistake("the folder already has {name}, so choose another --out or add --replace")
   }
 
-  // The key goes first, so that a run that's cut short leaves no new puzzle without one.
+  for name in earlier {
+    if folder.stat(name)?.kind == :folder { fail folder.error(name, :is_folder) }
+  }
+
+  {
+    write_drafts(folder, pages)
+    if may_replace { remove_pages(folder, earlier) }
+    publish_drafts(folder, pages.size)
+  } catch e {
+    // The first failure is the one to report.
+    folder.remove_tree(drafts) catch _ {}
+    if not was_there {
+      _ = io.remove_folder_if_empty(path) catch _ {}
+    }
+
+    fail e
+  }
+
+  folder.remove_tree(drafts)
+}
+
+fn write_drafts(folder: Folder, pages: [Page]) {
+  folder.remove_tree(drafts)
+  folder.make_folders(drafts)
   for index, page in pages {
-    number = (index + 1).zero_pad("{pages.size}".size)
-    io.save("{folder}/key-{number}.svg", page.key)
-    io.save("{folder}/puzzles-{number}.svg", page.puzzles)
+    folder.save(draft_of(page_name("key", index, pages.size)), page.key, durable: false)
+    folder.save(draft_of(page_name("puzzles", index, pages.size)), page.puzzles, durable: false)
+  }
+
+  folder.sync_tree(drafts)
+}
+
+// Keys are the last to go and the first to come. The syncs keep that order through a power cut.
+fn remove_pages(folder: Folder, names: [Text]) {
+  for side in ["puzzles", "key"] {
+    for name in names {
+      if name.starts_with(side) { folder.remove(name, durable: false) }
+    }
+
+    folder.sync()
+  }
+}
+
+fn publish_drafts(folder: Folder, page_count: Size) {
+  for side in ["key", "puzzles"] {
+    for index in 0..page_count {
+      name = page_name(side, index, page_count)
+      folder.rename(draft_of(name), name, durable: false)
+    }
+
+    folder.sync()
   }
 }
