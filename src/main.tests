@@ -198,3 +198,45 @@ test "the old set stays if --replace can't write a page" with scenarios {
     expect main_host().edit_disk(disk => disk.files == before)
   })
 }
+
+const two_triangles = """
+  title Two Triangles
+  numbers 1-2, 4-13
+  line A B C
+  line C D E
+  line E F A
+  line G H I
+  line I J K
+  line K L G
+
+  """
+
+fn two_triangles_sketched() -> Text {
+  places = ["A at 0 10", "C at 9 -5", "E at -9 -5", "G at 4 2", "I at 0 -4", "K at -4 2"]
+  places.map(place => "circle {place}\n").join("") + two_triangles
+}
+
+test "a sketch in two pieces gets a warning, and the neat figure doesn't" with scenarios {
+  warning = "magic: warning: the figure is in 2 pieces, and 2 symmetries were found, so place it exactly if you meant more\n"
+  heading = "Total  Answers, not counting turns and reflections"
+  with_tool(() => {
+    write_file("sketch.txt", two_triangles_sketched())
+    expect run_command("totals sketch.txt") == CommandResult {
+      stdout: "12 circles, 6 lines, 2 symmetries\n{heading}\n   22  36\nNo other total is possible.\n",
+      stderr: warning,
+    }
+
+    expect run_command("make sketch.txt --seed 2 --per-page 1 -o out") == CommandResult {
+      stdout: "Saved set 2 in out: 4 puzzles on 4 pages, with keys\n",
+      stderr: warning,
+    }
+
+    write_file(
+      "neat.txt",
+      "around A C E radius 10\naround G I K radius 4 turned 60\n{two_triangles}",
+    )
+    expect run_command("totals neat.txt") == CommandResult {
+      stdout: "12 circles, 6 lines, 6 symmetries\n{heading}\n   22  12\nNo other total is possible.\n",
+    }
+  })
+}
