@@ -1,7 +1,10 @@
 // These tests run the real main on a simulated machine.
+import random
 import server/scenarios {
   CommandResult, check_concurrent, main_host, read_file, run_command, write_file,
 }
+
+import ./geometry { on_dial }
 
 fn with_tool(scene: fn()) { scenarios.run(main, autostart: false, scene) }
 
@@ -237,6 +240,56 @@ test "a sketch in two pieces gets a warning, and the neat figure doesn't" with s
     )
     expect run_command("totals neat.txt") == CommandResult {
       stdout: "12 circles, 6 lines, 6 symmetries\n{heading}\n   22  12\nNo other total is possible.\n",
+    }
+  })
+}
+
+// Merges groups of circles for as long as two of them share one.
+fn count_pieces(lines: [List<Int>]) -> Int {
+  var pieces = List<Set<Int>>()
+  for line in lines {
+    var joined = Set.of(line)
+    for piece in pieces.filter(piece => piece.has_any(joined)) { joined.add_all(piece) }
+    pieces.retain(piece => not piece.has_any(joined))
+    pieces.push(joined)
+  }
+
+  pieces.size
+}
+
+test "just the figures in several pieces that have a circle row get a warning" (seed: Int)
+    with scenarios {
+  // The circles are on a dial, where lines may cross without joining.
+  var rng = random.new(seed), lines = List<List<Int>>(), text = ""
+  for _ in 0..=rng.below(4) {
+    lines.push(rng.sample(List.filled_by(8, at => at), 2 + rng.below(2)))
+  }
+
+  by_hand = rng.below(3)
+  for index, circle in Set.of(lines.flat_map(line => line)).keys() {
+    if index < by_hand {
+      place = on_dial(10.0, 45.0 * F64(circle))
+      text.add("circle {circle} at {place.x.to_fixed(6)} {place.y.to_fixed(6)}\n")
+    } else {
+      text.add("around {circle} radius 10 turned {45 * circle}\n")
+    }
+  }
+
+  for line in lines {
+    text.add("line {line.map(circle => "{circle}").join(" ")}\n")
+  }
+
+  pieces = count_pieces(lines)
+  with_tool(() => {
+    write_file("figure", text)
+    listed = run_command("totals figure --count-to 1")
+    made = run_command("make figure -n 1 --level easy -o out")
+    expect listed.exit_code == 0
+    symmetries = listed.stdout.lines()[0].cut_text("lines, ").1 else ""
+    for said in [listed.stderr, made.stderr] {
+      warnings = said.lines().filter(row => row.contains("warning"))
+      expect warnings.size == if pieces > 1 and by_hand > 0 { 1 } else { 0 }
+      expect warnings.all(row => row.contains(" {pieces} pieces, and {symmetries} "))
     }
   })
 }
