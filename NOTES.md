@@ -1,8 +1,6 @@
 # Notes
 
 ## Open questions
-- Should a rough sketch in several pieces be refused? It can lose symmetries, and so let a repeat
-  into a set. We accept it, and README.md warns.
 - Should lines have dashes or labels as well as colors? Lines that end or bend at the same circle are
   told apart by color alone, which fails on a black-and-white printer, or if more than eight meet
   there. We print them anyway. No ready-made figure needs its colors.
@@ -39,6 +37,8 @@
     others, or turns them by different amounts.
 - Those rules err toward too many symmetries, which lowers the counts but lets in no repeat and hides
   no total. A figure that would get more than 100 for each circle is refused.
+- The warning about pieces is written even if the `circle` rows are exact, and even if the run then
+  fails. Lines that cross without sharing a circle don't join two pieces.
 - A set takes the possible totals in turn, in a random order. If there are too few different answers,
   nothing is saved.
 - Without `--seed`, each run makes a new set. The same seed and options make the same pages.

@@ -7,8 +7,9 @@ import ./placement
 
 const max_coordinate = 1_000_000.0
 
-// `numbers` is left as text, since the command line may replace it.
-pub data Description { title: Text, numbers: Text, figure: Figure }
+// `numbers` is left as text, since the command line may replace it. A figure with a `circle` row
+// may be a rough sketch.
+pub data Description { title: Text, numbers: Text, figure: Figure, has_circle_row: Bool }
 
 // The circles are in the order in which they're first named. Some may have no place yet.
 type Draft {
@@ -17,6 +18,7 @@ type Draft {
   indexes: Map<Text, Size> = Map(),
   places: List<Point?> = [],
   lines: List<Line> = [],
+  has_circle_row: Bool = false,
 }
 
 pub fn parse(text: Str) -> Description {
@@ -53,6 +55,7 @@ fn set_once(edit setting: Text?, keyword: Str, words: [Str]) {
 fn Draft.add_circle(edit self, words: [Str]) {
   [name, "at", x, y] = words else fail mistake("write it as: circle A at 3 4")
   @place(name, vec2(parse_measure(x), parse_measure(y)))
+  @has_circle_row = true
 }
 
 fn Draft.add_around(edit self, words: [Str]) {
@@ -116,5 +119,6 @@ fn Draft.finish(self) -> Description {
     title: @title else "Magic Figure",
     numbers: @numbers else "1-{circles.size}",
     figure: Figure { circles, lines: @lines },
+    has_circle_row: @has_circle_row,
   }
 }

@@ -21,6 +21,19 @@ pub fn Figure.centers(self) -> List<Point> { @circles.map(circle => circle.cente
 
 pub fn Figure.line_circles(self) -> List<List<Size>> { @lines.map(line => line.circles) }
 
+// Two circles are in the same piece if you can get from one to the other along the lines.
+pub fn Figure.piece_count(self) -> Int {
+  var piece_of = List.filled_by(@circles.size, circle => circle)
+  for line in @lines {
+    joined = line.circles.map(circle => piece_of[circle])
+    for edit piece in piece_of {
+      if joined.has(piece) { piece = joined[0] }
+    }
+  }
+
+  Set.of(piece_of).size
+}
+
 pub fn Figure.rules(self, numbers: [Int]) -> Rules {
   require numbers.size == @circles.size
 

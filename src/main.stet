@@ -63,8 +63,24 @@ fn read_description(figure: cli.File) -> Description {
   description.parse(text) catch e { fail mistake("{figure.text()}: {e.message}") }
 }
 
+fn read_subject(figure: cli.File, numbers: Text?) -> Subject {
+  described = read_description(figure)
+  subject = Subject.new(described, numbers)
+
+  // No line ties one piece to another, so a sketch can't show how they were meant to line up.
+  pieces = subject.figure.piece_count()
+  if described.has_circle_row and pieces > 1 {
+    found = subject.symmetries.size.with_noun("symmetry was", "symmetries were")
+    io.print_error(
+      "magic: warning: the figure is in {pieces} pieces, and {found} found, so place it exactly if you meant more"
+    )
+  }
+
+  subject
+}
+
 fn make(figure: cli.File, options: MakeOptions) {
-  subject = Subject.new(read_description(figure), options.numbers)
+  subject = read_subject(figure, options.numbers)
   request = Request {
     totals: subject.totals_to_try(Plan.new(subject.rules, []), options.total),
     count: options.count,
@@ -105,7 +121,7 @@ fn explain(shortage: TooFew, command: Command) -> Text {
 }
 
 fn list_totals(figure: cli.File, options: TotalsOptions) {
-  subject = Subject.new(read_description(figure), options.numbers)
+  subject = read_subject(figure, options.numbers)
   tallies = subject.survey(options.total, options.count_to, options.effort * effort_unit)
   circles = subject.rules.numbers.size.with_noun("circle", "circles")
   lines = subject.rules.lines.size.with_noun("line", "lines")
