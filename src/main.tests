@@ -293,3 +293,26 @@ test "just the figures in several pieces that have a circle row get a warning" (
     }
   })
 }
+
+test "nine lines that bend at one circle aren't printed, but their totals are listed"
+    with scenarios {
+  var text = "around {List.filled_by(18, at => "P{at}").join(" ")} radius 9\ncircle hub at 0 0\n"
+  for at in 0..9 { text.add("line P{2 * at} hub P{2 * at + 1}\n") }
+  with_tool(() => {
+    write_file("nine.txt", text)
+    ran = run_command("make nine.txt --seed 1 -n 1 -o out")
+    expect ran.exit_code == 2 and ran.stdout == "" and ran.stderr.contains(" hub")
+    expect not main_host().edit_disk(disk => disk.is_folder("out"))
+
+    listed = run_command("totals nine.txt --count-to 10")
+    expect listed.exit_code == 0 and listed.stdout == """
+      19 circles, 9 lines, 18 symmetries
+      Total  Answers, not counting turns and reflections
+         22  10 or more
+         30  10 or more
+         38  10 or more
+      No other total is possible.
+
+      """
+  })
+}

@@ -1,7 +1,7 @@
 // Reads the saved pages back as a pupil would see them, and checks the spec's rules from the
 // picture alone, by the slow model.
 import random
-import server/scenarios { read_file, run_command, write_file }
+import server/scenarios { CommandResult, read_file, run_command, write_file }
 import ./brute_force { all_answers, all_completions, total_of }
 import ./main
 import ./rules { Rules }
@@ -217,6 +217,29 @@ test "a figure of any shape is printed fairly, or refused with a reason" (seed: 
     } else {
       expect ran.exit_code == 0
       expect expect_fair_pages(numbers, 2, 2)[0].lines == lines.map(line => line.sorted())
+    }
+  })
+}
+
+const hooks = """
+  title Three Hooks
+  around A B C D E F radius 4
+  circle hub at 0 0
+  line A hub B
+  line C hub D
+  line E hub F
+  """
+
+test "three lines that bend at a hub have letters, so a copy doesn't look like a wheel"
+    with scenarios {
+  scenarios.run(main.main, autostart: false, () => {
+    write_file("hooks.txt", hooks)
+    expect run_command("make hooks.txt --seed 1 -n 1 -o out")
+      == CommandResult { stdout: "Saved set 1 in out: 1 puzzle on 1 page, with keys\n" }
+    for side in ["puzzles", "key"] {
+      svg = read_file("out/{side}-1.svg") else panic("the page wasn't saved")
+      expect ["A", "C", "E"].all(mark => svg.count(">{mark}</text>") == 2)
+      expect svg.contains("Follow the marks")
     }
   })
 }
