@@ -1,5 +1,5 @@
 import random
-import ./samples { figure_of }
+import ./samples { Cell, describe_walks, ends_and_bends, figure_of, random_walk }
 
 fn drawn(description: Str, entries: [Entry]) -> Text {
   area = Bounds { low: vec2(10.0, 10.0), high: vec2(110.0, 132.0) }
@@ -91,42 +91,12 @@ test "two V's that meet at their points have different colors, so they don't loo
   expect strokes[0] != strokes[8]
 }
 
-type Cell = (Int, Int)
-
-// A line that steps from circle to circle on a grid of five by five.
-fn random_walk(edit rng: random.Rng) -> List<Cell> {
-  var cells: List<Cell> = [(rng.below(5), rng.below(5))]
-  for _ in 0..=rng.below(3) {
-    (x, y) = cells[cells.size - 1]
-    near = List.filled_by(9, at => (x + at % 3 - 1, y + at / 3 - 1))
-    free = near.filter(cell => 0 <= cell.0 < 5 and 0 <= cell.1 < 5 and not cells.has(cell))
-    cells.push(rng.choice(free) else panic("a circle has three neighbors or more"))
-  }
-
-  cells
-}
-
-fn ends_and_bends(cells: [Cell]) -> Set<Cell> {
-  var found = Set.of([cells[0], cells[cells.size - 1]])
-  for at in 1..cells.size - 1 {
-    (a, b, c) = (cells[at - 1], cells[at], cells[at + 1])
-    if (a.0 + c.0, a.1 + c.1) != (2 * b.0, 2 * b.1) { found.add(b) }
-  }
-
-  found
-}
-
 // Where two lines of one color both end or bend, a pupil can't tell which arm belongs to which.
 test "lines that end or bend at the same circle differ in color, while there are colors left" (
   seed: Int,
 ) {
-  var rng = random.new(seed), text = "", lines = List<List<Cell>>()
+  var rng = random.new(seed), lines = List<List<Cell>>()
   for _ in 0..9 + rng.below(12) { lines.push(random_walk(edit rng)) }
-  for line in lines {
-    text.add("line {line.map(((x, y)) => "{x},{y}").join(" ")}\n")
-  }
-
-  for (x, y) in Set.of(lines.flat_map(line => line)) { text.add("circle {x},{y} at {x} {y}\n") }
 
   // A line that bows aside bends on paper too, and that uses up colors.
   corners = lines.map(line => ends_and_bends(line))
@@ -138,7 +108,7 @@ test "lines that end or bend at the same circle differ in color, while there are
     }
   }
 
-  strokes = strokes_of(text)
+  strokes = strokes_of(describe_walks(lines))
   for index, stroke in strokes {
     if on_paper[..index].count(other => other.has_any(on_paper[index])) >= 8 { continue }
     for earlier in 0..index {

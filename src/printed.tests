@@ -13,13 +13,13 @@ const one = 600
 type Spot { x: F64, y: F64, radius: F64, is_shaded: Bool, number: Int? = none }
 type Card { label: Int, total: Int, spots: List<Spot>, lines: List<List<Size>>, bank: List<Int> }
 
-fn between(text: Str, start: Str, end: Str) -> Str {
+pub fn between(text: Str, start: Str, end: Str) -> Str {
   (_, some(rest)) = text.cut_text(start) else panic("there's no {start}")
   rest.cut_text(end).0
 }
 
-fn measure(text: Str) -> F64 { text.to_float() else panic("it isn't a length") }
-fn attribute(row: Str, name: Str) -> F64 { measure(between(row, " {name}=\"", "\"")) }
+pub fn measure(text: Str) -> F64 { text.to_float() else panic("it isn't a length") }
+pub fn attribute(row: Str, name: Str) -> F64 { measure(between(row, " {name}=\"", "\"")) }
 
 fn whole(text: Str) -> Int {
   text.replace("−", "-").to_int() else panic("it isn't a number")

@@ -1,0 +1,209 @@
+// Reads saved pages as a pupil would see a black-and-white copy, in which all lines look alike.
+import random
+import vectors { vec2 }
+import server/scenarios { read_file, run_command, write_file }
+import ./geometry { Point, distance }
+import ./main
+import ./printed { attribute, between, measure }
+import ./samples { Cell, describe_walks, ends_and_bends, random_walk }
+
+// A circle of the figure, or the room that a letter takes up.
+type Patch { center: Point, radius: F64 }
+type Letter { mark: Text, patch: Patch }
+
+// Points along a line, a tenth of a millimeter apart or less.
+fn ink_of(polyline: Str) -> List<Point> {
+  corners = between(polyline, "points=\"", "\"").words().map(pair => {
+    (x, y) = pair.cut(',')
+    vec2(measure(x), measure(y else ""))
+  })
+
+  var ink: List<Point> = [corners[0]]
+  for at in 1..corners.size {
+    steps = 1 + (10.0 * distance(corners[at - 1], corners[at])).to_int_clamped(0, 10_000)
+    for step in 1..=steps {
+      ink.push(corners[at - 1].mix(corners[at], F64(step) / F64(steps)))
+    }
+  }
+
+  ink
+}
+
+fn gap_to(ink: [Point], point: Point) -> F64 {
+  distance(ink.min_by(dot => (dot - point).length_squared()) else panic("it has ink"), point)
+}
+
+// The parts of a line that show between the circles. A ring may start halfway along one.
+fn stretches_of(ink: [Point], circles: [Patch]) -> List<List<Point>> {
+  var parts: List<List<Point>> = [[]]
+  for dot in ink {
+    if circles.all(circle => distance(dot, circle.center) > circle.radius) {
+      parts[parts.size - 1].push(dot)
+    } else if not parts[parts.size - 1].is_empty() {
+      parts.push([])
+    }
+  }
+
+  if not parts[parts.size - 1].is_empty() { parts[0].append(parts.pop() else []) }
+  parts.filter(part => not part.is_empty())
+}
+
+// Returns each line's mark, or nothing if the card has no letters. A letter has to be large enough
+// to read, clear of everything else, and plainly on one line or beside it.
+fn read_marks(card: Str) -> List<Text> {
+  var circles = List<Patch>(), letters = List<Letter>(), inks = List<List<Point>>()
+  for row in card.lines() {
+    if row.starts_with("<polyline") { inks.push(ink_of(row)) }
+    if row.starts_with("<circle") and row.contains("stroke=") {
+      center = vec2(attribute(row, "cx"), attribute(row, "cy"))
+      circles.push(Patch { center, radius: attribute(row, "r") })
+    }
+
+    if row.starts_with("<text") and between(row, ">", "<").bytes is ['A'..='Z'] {
+      size = attribute(row, "font-size")
+      expect size >= 2.0
+      center = vec2(attribute(row, "x"), attribute(row, "y") - 0.36 * size)
+      letters.push(Letter {
+        mark: between(row, ">", "<"),
+        patch: Patch { center, radius: size / 2.0 },
+      })
+    }
+  }
+
+  if letters.is_empty() { return [] }
+  var owned = List.filled(inks.size, List<Letter>())
+  for index, letter in letters {
+    Patch { center, radius } = letter.patch
+    for other in circles + letters[..index].map(each => each.patch) {
+      expect distance(center, other.center) > radius + other.radius
+    }
+
+    gaps = inks.map(ink => gap_to(ink, center))
+    owner = gaps.find_min_by(gap => gap) else panic("there are lines")
+    expect gaps[owner] < radius + 0.2 * circles[0].radius
+    expect gaps.count(gap => gap < gaps[owner] + 0.9 * radius) == 1
+    owned[owner].push(letter)
+  }
+
+  for line, ink in inks {
+    for stretch in stretches_of(ink, circles) {
+      expect owned[line].any(letter => {
+        gap_to(stretch, letter.patch.center) < gap_to(ink, letter.patch.center) + 0.1
+      })
+    }
+
+    expect owned[line].all(letter => letter.mark == owned[line][0].mark)
+  }
+
+  owned.map(own => own[0].mark)
+}
+
+// Makes a set, and returns the marks that every puzzle and key on its first page agree on.
+fn printed_marks(description: Str, options: Str) -> List<Text> {
+  write_file("figure", description)
+  expect run_command("make figure {options} --level easy --seed 1 -o out").exit_code == 0
+  var readings = List<List<Text>>()
+  for side in ["puzzles", "key"] {
+    svg = read_file("out/{side}-1.svg") else panic("the page wasn't saved")
+    parts = svg.split_text("<g>").list()
+    for card in parts[1..] { readings.push(read_marks(card)) }
+    expect parts[0].contains("Follow the marks") == not readings[0].is_empty()
+  }
+
+  expect readings.all(marks => marks == readings[0])
+  readings[0]
+}
+
+fn own_circle(line: [Cell], lines: [List<Cell>]) -> Cell? {
+  line.first_where(cell => lines.count(other => other.has(cell)) == 1)
+}
+
+// Each line needs a circle of its own. Two that had the rest in common would need the same number.
+fn can_balance(lines: [List<Cell>]) -> Bool {
+  rests = lines.filter_map(line => {
+    own = try own_circle(line, lines)
+    line.filter(cell => cell != own).sorted()
+  })
+
+  Set.of(rests).size == lines.size
+}
+
+// The number in each line's own circle brings its total to 5000.
+fn numbers_for(lines: [List<Cell>], edit rng: random.Rng) -> List<Int> {
+  loop {
+    var numbers = Map.of(lines.flat_map(line => line), cell => (cell, rng.below(1000)))
+    for line in lines {
+      own = own_circle(line, lines) else panic("it has one")
+      numbers[own] = 5000 - line.filter(cell => cell != own).sum(cell => numbers.get(cell) else 0)
+    }
+
+    if Set.of(numbers.values()).size == numbers.size { return numbers.values() }
+  }
+}
+
+// On the grid, lines that share a step bow apart, and so aren't straight.
+fn is_plain(lines: [List<Cell>]) -> Bool {
+  var steps = Set<List<Cell>>(), tips = Set<(Cell, Cell)>()
+  for line in lines {
+    if ends_and_bends(line).size > 2 { return false }
+    for at in 1..line.size {
+      step = line[at - 1..at + 1].sorted()
+      if steps.has(step) { return false }
+      steps.add(step)
+    }
+
+    for (end, next) in [(line[0], line[1]), (line[line.size - 1], line[line.size - 2])] {
+      if tips.has((end, (2 * end.0 - next.0, 2 * end.1 - next.1))) { return false }
+      tips.add((end, next))
+    }
+  }
+
+  true
+}
+
+test "a figure has marks that tell its lines apart, unless it's plain" (seed: Int) with scenarios {
+  var rng = random.new(seed), lines = List<List<Cell>>()
+  may_bend = rng.chance(0.5)
+  for _ in 0..2 + rng.below(10) {
+    walk = random_walk(edit rng)
+    more = lines + [copy walk]
+    if not may_bend and ends_and_bends(walk).size > 2 { continue }
+    if can_balance(more) { lines = more }
+  }
+
+  if lines.is_empty() { return }
+  numbers = numbers_for(lines, edit rng).map(number => "{number}").join(" ")
+  scenarios.run(main.main, autostart: false, () => {
+    marks = printed_marks("numbers {numbers}\n{describe_walks(lines)}", "--total 5000 -n 1")
+    expect marks.is_empty() == is_plain(lines)
+    for line, mark in marks {
+      for other in 0..line {
+        expect mark != marks[other]
+          or not ends_and_bends(lines[line]).has_any(ends_and_bends(lines[other]))
+      }
+    }
+  })
+}
+
+// These have round rings, a line that doubles back, three lines side by side, and eight at a hub.
+test "marks can be read on curves and in tight places, however many puzzles there are"
+    with scenarios {
+  rim = List.filled_by(16, at => "P{at}").join(" ")
+  spokes = List.filled_by(8, at => "line P{2 * at} hub P{2 * at + 1}\n").join("")
+  (description, line_count) = each(
+    ("around A B C D radius 2 turned 20\naround E F G radius 1\nring A B C D\nline E F G A", 2),
+    (
+      "around A C radius 2\ncircle B at 0 0\naround D E radius 2 turned 90\nline A C B\nline B D E C",
+      2,
+    ),
+    (
+      "numbers 1-8\naround A B radius 1\naround C D E F G H radius 4 turned 90\nline C A B D\nline E B A F\nline G A B H",
+      3,
+    ),
+    ("around {rim} radius 9\ncircle hub at 0 0\n{spokes}", 8),
+  )
+  count = each(1, 2, 4)
+  scenarios.run(main.main, autostart: false, () => {
+    expect Set.of(printed_marks(copy description, "-n {count}")).size == line_count
+  })
+}
