@@ -2,6 +2,7 @@
 // there y grows downward.
 import markup
 import vectors { vec2 }
+import ./arms { continuation, loose_arms }
 import ./geometry { Bounds, Point, distance }
 import ./outline { Outline }
 
@@ -86,7 +87,7 @@ pub fn scale_for(outline: Outline, space: Point) -> F64 {
 // The lines take the colors in turn, but a line skips the color of one that it would seem to
 // continue.
 fn colors_of(outline: Outline) -> List<Int> {
-  arms = outline.courses.map(course => loose_arms(course, outline.centers))
+  arms = outline.courses.map(course => loose_arms(course, outline.centers, slack: 1e-6))
   var colors = List<Int>()
   for index, own in arms {
     var likeness = List.filled(line_colors.size, 0.0)
@@ -99,37 +100,6 @@ fn colors_of(outline: Outline) -> List<Int> {
   }
 
   colors
-}
-
-// A circle's center, and a direction in which a course leaves it.
-type Arm { center: Point, direction: Point }
-
-// This is 0 unless two arms meet, and rises to 2 as they come into a row.
-fn continuation(a: [Arm], b: [Arm]) -> F64 {
-  var most = 0.0
-  for arm in a {
-    for other in b {
-      if arm.center == other.center { most = max(most, 1.0 - arm.direction.dot(other.direction)) }
-    }
-  }
-
-  most
-}
-
-// The arms at each circle where a course ends or bends. The eye can follow one that goes straight
-// on.
-fn loose_arms(course: [Point], centers: [Point]) -> List<Arm> {
-  var arms = List<Arm>()
-  for at, center in course {
-    if not centers.any(each => each == center) { continue }
-    directions = [at - 1, at + 1].filter_map(
-      beside => course.get(beside).map(point => (point - center).normalize_or_zero())
-    )
-    if directions is [back, on] and (back + on).length() < 1e-6 { continue }
-    for direction in directions { arms.push(Arm { center, direction }) }
-  }
-
-  arms
 }
 
 // Draws the figure as large as it fits, in the middle of the area.

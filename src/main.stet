@@ -2,6 +2,7 @@ import cli
 import io
 import system
 import ./description { Description }
+import ./marks
 import ./mistake { Mistake, mistake }
 import ./pages { Design, Paper, PerPage }
 import ./plan { Plan }
@@ -81,6 +82,7 @@ fn read_subject(figure: cli.File, numbers: Text?) -> Subject {
 
 fn make(figure: cli.File, options: MakeOptions) {
   subject = read_subject(figure, options.numbers)
+  _ = marks.choose(subject.figure, subject.outline, options.effort * effort_unit)
   request = Request {
     totals: subject.totals_to_try(Plan.new(subject.rules, []), options.total),
     count: options.count,

@@ -4,7 +4,12 @@ import ./geometry { Bounds, Point, Segment, circumcenter, distance, on_dial }
 import ./mistake { mistake }
 
 // There's a course for each line, and a curve is a course of many short segments.
-pub data Outline { centers: List<Point>, radius: F64, courses: List<List<Point>> }
+pub data Outline {
+  centers: List<Point>,
+  radius: F64,
+  courses: List<List<Point>>,
+  is_round: List<Bool>,  // Whether each line is drawn as a round ring.
+}
 
 // A line that comes within this share of the least gap between circles counts as touching one.
 const touching = 0.15
@@ -33,10 +38,11 @@ pub fn Outline.of(figure: Figure) -> Outline {
   centers = figure.centers()
   gap = least_gap(figure)
   var radius = min(0.34 * gap, 0.11 * Bounds.around(centers).longer_side())
-  var courses = List<List<Point>>(), uses = Map<(Size, Size), Int>()
+  var courses = List<List<Point>>(), is_round = List<Bool>(), uses = Map<(Size, Size), Int>()
   for line in figure.lines {
-    course = round_course(line, centers, gap)
-      else straight_course(circles_passed(line, centers, gap), centers, edit uses)
+    round = round_course(line, centers, gap)
+    is_round.push(round is not none)
+    course = round else straight_course(circles_passed(line, centers, gap), centers, edit uses)
     if nearest_stranger(line, course, centers) is some((stranger, clearance)) {
       if clearance < touching * gap {
         names = line.circles.map(circle => figure.circles[circle].name).join(" ")
@@ -50,7 +56,7 @@ pub fn Outline.of(figure: Figure) -> Outline {
     courses.push(course)
   }
 
-  outline = Outline { centers, radius, courses }
+  outline = Outline { centers, radius, courses, is_round }
   if not outline.is_faithful_to(figure.line_circles()) {
     fail mistake("the circles would be too small for their lines to meet them, so spread them out")
   }
