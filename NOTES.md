@@ -1,9 +1,9 @@
 # Notes
 
 ## Open questions
-- Should lines have dashes or labels as well as colors? Lines that end or bend at the same circle are
-  told apart by color alone, which fails on a black-and-white printer, or if more than eight meet
-  there. We print them anyway. No ready-made figure needs its colors.
+- Should a figure be refused if its letters can't be read even with one puzzle to a page? The ticket
+  only refuses one whose marks run out. We refuse it too, to keep rule 10. It takes lines that almost
+  lie on each other, such as four between the same two close circles of a large figure.
 
 ## Rules that must always hold
 1. Every number that I supply is used exactly once: it's either filled in or in the bank.
@@ -16,6 +16,7 @@
 7. Every puzzle has at least one starting number, and at least one blank.
 8. `--replace` takes away none of my old set until all of the new one is written.
 9. However a run ends, it never leaves a page of puzzles without its own key, or pages of two sets.
+10. A pupil can tell which circles are on each line from a black-and-white copy.
 
 ## Other rules that a user would notice
 - One completion means one among all totals, and not just with the total that's printed.
@@ -42,13 +43,20 @@
 - A set takes the possible totals in turn, in a random order. If there are too few different answers,
   nothing is saved.
 - Without `--seed`, each run makes a new set. The same seed and options make the same pages.
-- Without `--per-page`, a page has the most of 4, 2 or 1 puzzles that keeps circles 9 mm across.
-  Circles under 4 mm across are refused.
+- Without `--per-page`, a page has the most of 4, 2 or 1 puzzles that keeps circles 9 mm across, and
+  any letters at a size of 2.8 mm. Circles under 4 mm across are refused, and so are letters that
+  would be under 2 mm with one puzzle to a page. A chosen `--per-page` may make letters smaller.
 - A figure is refused if a circle is on no line, two circles are in one place, or a line runs through
   a circle that isn't on it, or its circles are so small that a round ring slips past one. Lines that
   run between the same two circles bow apart, even if one is only doubling back.
 - Lines take eight colors in turn, but two that end or bend at the same circle differ where they can,
   and most of all if one would seem to go on into the other.
+- A line counts as straight if it turns by less than 1°, or only doubles back along itself. One that
+  bows aside doesn't. Two lines meet in a row if one goes on within 5° of the other's direction.
+- The marks are the letters A, C, E, H, L, P, T and X. In a figure that isn't plain every line has
+  one, and lines that share any circle get different ones while there are letters to spare.
+- The marks also run out if there's no way to share them out, though no circle has more than eight
+  lines, or if none is found within `--effort`. That's decided before any answer is looked for.
 - Numbers, counted in their common denominator, are at most a billion in size, and so is that
   denominator. Coordinates are at most a million in size.
 - If any supplied number is a fraction, all are printed as fractions in lowest terms, such as 7/6.

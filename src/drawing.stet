@@ -4,7 +4,8 @@ import markup
 import vectors { vec2 }
 import ./arms { continuation, loose_arms }
 import ./geometry { Bounds, Point, distance }
-import ./outline { Outline }
+import ./lettering { Lettering }
+import ./outline { Outline, line_width }
 
 pub const ink = "#22303c"
 const answer_ink = "#c0262d"
@@ -13,6 +14,9 @@ const answer_ink = "#c0262d"
 const line_colors: List<Text> = [
   "#2f7fc1", "#e08a1e", "#3a9b5c", "#9460b8", "#d9566b", "#1f9fa8", "#9a7446", "#66758a",
 ]
+
+// A larger letter on a line would compete with the numbers.
+const largest_letter = 5.0
 
 pub type Entry = blank | given(Text) | found(Text)
 
@@ -103,7 +107,12 @@ fn colors_of(outline: Outline) -> List<Int> {
 }
 
 // Draws the figure as large as it fits, in the middle of the area.
-pub fn figure(outline: Outline, entries: [Entry], area: Bounds) -> Html {
+pub fn figure(
+  outline: Outline,
+  entries: [Entry],
+  area: Bounds,
+  lettering: Lettering? = none,
+) -> Html {
   scale = scale_for(outline, area.high - area.low)
   covered = extent(outline)
   stretch = vec2(scale, -scale)
@@ -124,9 +133,18 @@ pub fn figure(outline: Outline, entries: [Entry], area: Bounds) -> Html {
     on_paper = course.map(point => origin + point.times(stretch))
     points = on_paper.map(point => "{mm(point.x)},{mm(point.y)}").join(" ")
     parts.push("""
-      <polyline points="{points}" fill="none" stroke="{line_colors[colors[index]]}" stroke-width="{mm(0.2 * radius)}" stroke-linejoin="round"/>
+      <polyline points="{points}" fill="none" stroke="{line_colors[colors[index]]}" stroke-width="{mm(line_width * radius)}" stroke-linejoin="round"/>
 
       """)
+  }
+
+  if lettering is some(marked) {
+    size = min(marked.size * scale, largest_letter)
+    for letter in marked.letters {
+      center = origin + letter.center(size / scale, outline).times(stretch)
+      if letter.side is none { parts.push(clearing(center, size)) }
+      parts.push(label(letter.mark.letter, center, size, size, ink, "bold"))
+    }
   }
 
   for index, center in outline.centers {
@@ -134,6 +152,14 @@ pub fn figure(outline: Outline, entries: [Entry], area: Bounds) -> Html {
   }
 
   "{parts}"
+}
+
+// A gap in a line, for its letter.
+fn clearing(center: Point, size: F64) -> Html {
+  """
+    <rect x="{mm(center.x - size / 2.0)}" y="{mm(center.y - size / 2.0)}" width="{mm(size)}" height="{mm(size)}" rx="{mm(size / 2.0)}" fill="#ffffff"/>
+
+    """
 }
 
 fn circle(center: Point, radius: F64, entry: Entry) -> Html {

@@ -23,12 +23,13 @@ pub fn Segment.crossing(self, other: Segment) -> Point? {
   if 0.0 < here < 1.0 and 0.0 < there < 1.0 { @from.mix(@to, here) } else { none }
 }
 
-pub fn Segment.distance_to(self, point: Point) -> F64 {
+pub fn Segment.nearest_to(self, point: Point) -> Point {
   along = @to - @from
-  if along.length_squared() == 0.0 { return distance(@from, point) }
-  nearest = ((point - @from).dot(along) / along.length_squared()).clamp(0.0, 1.0)
-  distance(@from.mix(@to, nearest), point)
+  if along.length_squared() == 0.0 { return @from }
+  @from.mix(@to, ((point - @from).dot(along) / along.length_squared()).clamp(0.0, 1.0))
 }
+
+pub fn Segment.distance_to(self, point: Point) -> F64 { distance(@nearest_to(point), point) }
 
 // The center of the circle through three points, unless they're in a row.
 pub fn circumcenter(a: Point, b: Point, c: Point) -> Point? {

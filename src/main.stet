@@ -2,6 +2,7 @@ import cli
 import io
 import system
 import ./description { Description }
+import ./lettering { Lettering }
 import ./marks
 import ./mistake { Mistake, mistake }
 import ./pages { Design, Paper, PerPage }
@@ -82,7 +83,7 @@ fn read_subject(figure: cli.File, numbers: Text?) -> Subject {
 
 fn make(figure: cli.File, options: MakeOptions) {
   subject = read_subject(figure, options.numbers)
-  _ = marks.choose(subject.figure, subject.outline, options.effort * effort_unit)
+  line_marks = marks.choose(subject.figure, subject.outline, options.effort * effort_unit)
   request = Request {
     totals: subject.totals_to_try(Plan.new(subject.rules, []), options.total),
     count: options.count,
@@ -96,6 +97,7 @@ fn make(figure: cli.File, options: MakeOptions) {
     title: subject.title,
     footer: "Set {request.seed} · {request.level.name}",
     outline: subject.outline,
+    lettering: line_marks.map(chosen => Lettering.of(subject.figure, subject.outline, chosen)),
     notation: subject.notation,
     paper: options.paper,
   }

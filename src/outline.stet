@@ -11,6 +11,9 @@ pub data Outline {
   is_round: List<Bool>,  // Whether each line is drawn as a round ring.
 }
 
+// How wide a line is drawn, as a share of a circle's radius.
+pub const line_width = 0.2
+
 // A line that comes within this share of the least gap between circles counts as touching one.
 const touching = 0.15
 

@@ -3,6 +3,7 @@ import markup
 import vectors { vec2 }
 import ./drawing { Entry, ink, label, mm, width_of }
 import ./geometry { Bounds, Point }
+import ./lettering { Lettering, too_crowded }
 import ./mistake { mistake }
 import ./numbers { Notation }
 import ./outline { Outline }
@@ -15,8 +16,16 @@ pub table Paper | width: F64 | height: F64 {
 
 pub type PerPage = Int where it is 1 | 2 | 4 | 6, "must be 1, 2, 4 or 6"
 
-// The footer tells one set from another, so that its keys can't be mixed up.
-pub data Design { title: Text, footer: Text, outline: Outline, notation: Notation, paper: Paper }
+// The footer tells one set from another, so that its keys can't be mixed up. A plain figure has no
+// lettering.
+pub data Design {
+  title: Text,
+  footer: Text,
+  outline: Outline,
+  lettering: Lettering? = none,
+  notation: Notation,
+  paper: Paper,
+}
 
 // The SVG for a page of puzzles, and for its key.
 pub data Page { puzzles: Text, key: Text }
@@ -37,6 +46,10 @@ const faint = "#6b7785"
 const roomy_radius = 4.5
 const least_radius = 2.0
 
+// A letter of the first size is easy to read on a photocopy. Under the second, it may be lost.
+const roomy_letter = 2.8
+const least_letter = 2.0
+
 // Without `chosen`, a page has as many puzzles as leave room to write, up to four.
 pub fn render(design: Design, puzzles: [Puzzle], chosen: PerPage?) -> List<Page> {
   // The lines that are drawn are the lines that were solved.
@@ -45,9 +58,13 @@ pub fn render(design: Design, puzzles: [Puzzle], chosen: PerPage?) -> List<Page>
   }
 
   per_page = chosen else design.best_per_page(puzzles)
-  if design.smallest_radius(puzzles, per_page) < least_radius {
+  if design.outline.radius * design.smallest_scale(puzzles, per_page) < least_radius {
     advice = if per_page > 1 { "lower --per-page" } else { "spread the figure out more evenly" }
     fail mistake("the circles would be too small to write in, so {advice}")
+  }
+
+  if not design.has_letters_of(least_letter, design.smallest_scale(puzzles, 1)) {
+    fail too_crowded()
   }
 
   page_count = puzzles.size.ceil_div(per_page)
@@ -66,15 +83,26 @@ pub fn render(design: Design, puzzles: [Puzzle], chosen: PerPage?) -> List<Page>
 }
 
 fn Design.best_per_page(self, puzzles: [Puzzle]) -> PerPage {
-  if puzzles.size > 2 and @smallest_radius(puzzles, 4) >= roomy_radius { return 4 }
-  if puzzles.size > 1 and @smallest_radius(puzzles, 2) >= roomy_radius { 2 } else { 1 }
+  if puzzles.size > 2 and @is_roomy(puzzles, 4) { return 4 }
+  if puzzles.size > 1 and @is_roomy(puzzles, 2) { 2 } else { 1 }
 }
 
-fn Design.smallest_radius(self, puzzles: [Puzzle], per_page: PerPage) -> F64 {
+fn Design.is_roomy(self, puzzles: [Puzzle], per_page: PerPage) -> Bool {
+  scale = @smallest_scale(puzzles, per_page)
+  @outline.radius * scale >= roomy_radius and @has_letters_of(roomy_letter, scale)
+}
+
+// This is true of a figure that needs no letters.
+fn Design.has_letters_of(self, size: F64, scale: F64) -> Bool {
+  marked = @lettering else return true
+  marked.size * scale >= size
+}
+
+fn Design.smallest_scale(self, puzzles: [Puzzle], per_page: PerPage) -> F64 {
   fullest = puzzles.max_by(puzzle => puzzle.bank().size) else panic("a set has a puzzle")
   frame = @paper.frame(per_page, 0)
   area = figure_area(frame, @bank_of(fullest, frame).height())
-  @outline.radius * drawing.scale_for(@outline, area.high - area.low)
+  drawing.scale_for(@outline, area.high - area.low)
 }
 
 fn Paper.frame(self, per_page: PerPage, slot: Int) -> Bounds {
@@ -105,11 +133,16 @@ fn Design.page(self, side: Side, cards: [Html], footer: Str) -> Text {
   }
 
   room = width - 2.0 * margin
-  texts: List<Html> = [
+  var texts: List<Html> = [
     label(title, vec2(width / 2.0, margin + 6.0), 9.0, room, ink, "bold"),
     label(instruction, vec2(width / 2.0, margin + 16.5), 3.8, room, ink),
     label(footer, vec2(width / 2.0, height - margin - 1.0), 2.8, room, faint),
   ]
+  if @lettering is not none {
+    reminder = "Follow the marks: each line has the same letter all along, even where it bends."
+    texts.push(label(reminder, vec2(width / 2.0, margin + 21.0), 3.8, room, ink, "bold"))
+  }
+
   svg: Html = """
     <svg xmlns="http://www.w3.org/2000/svg" width="{mm(width)}mm" height="{mm(height)}mm" viewBox="0 0 {mm(width)} {mm(height)}" font-family="Helvetica, Arial, sans-serif">
     <rect width="{mm(width)}" height="{mm(height)}" fill="#ffffff"/>
@@ -136,7 +169,8 @@ fn Design.card(self, side: Side, puzzle: Puzzle, number: Int, frame: Bounds) -> 
     parts.push(bank.draw(frame))
   }
 
-  parts.push(drawing.figure(@outline, @entries(side, puzzle), figure_area(frame, bank_height)))
+  area = figure_area(frame, bank_height)
+  parts.push(drawing.figure(@outline, @entries(side, puzzle), area, @lettering))
   "<g>\n{parts}</g>\n"
 }
 

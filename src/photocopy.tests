@@ -207,3 +207,43 @@ test "marks can be read on curves and in tight places, however many puzzles ther
     expect Set.of(printed_marks(copy description, "-n {count}")).size == line_count
   })
 }
+
+// All of these lines run side by side from A to B, and have their ends this far above and below.
+fn side_by_side(count: Int, height: Int) -> Text {
+  var text = "circle A at 0 0.5\ncircle B at 0 -0.5\n"
+  for at in 0..count {
+    x = 1.2 * F64(at) - 0.6 * F64(count - 1)
+    text.add("circle u{at} at {x} {height}\ncircle d{at} at {x} {-height}\nline u{at} A B d{at}\n")
+  }
+
+  text
+}
+
+test "a page has fewer puzzles if that's what the letters need, unless it's told otherwise"
+    with scenarios {
+  scenarios.run(main.main, autostart: false, () => {
+    expect printed_marks(side_by_side(4, 3), "-n 4").size == 4
+    expect read_file("out/puzzles-4.svg") is not none
+    expect run_command("make figure -n 4 --per-page 4 -o four").stdout.contains(" on 1 page,")
+  })
+}
+
+test "a figure with no room for letters that can be read isn't printed" with scenarios {
+  scenarios.run(main.main, autostart: false, () => {
+    write_file("figure", side_by_side(5, 8))
+    ran = run_command("make figure -n 1 -o out")
+    expect ran.exit_code == 2 and ran.stderr.contains("marks on the lines would be too small")
+    expect read_file("out/key-1.svg") is none
+    expect run_command("totals figure --count-to 1").exit_code == 0
+  })
+}
+
+test "a round ring that's described twice has one set of letters" with scenarios {
+  rings = "around A B C D radius 2 turned 20\nring A B C D\nring B C D A\n"
+  scenarios.run(main.main, autostart: false, () => {
+    write_file("figure", rings + "around E F G radius 1\nline E F G A")
+    expect run_command("make figure -n 1 -o out").exit_code == 0
+    expect read_file("out/key-1.svg")?.count(">A</text>") == 4
+    expect read_file("out/key-1.svg")?.count(">C</text>") == 0
+  })
+}

@@ -34,3 +34,22 @@ code=0
 "$PROGRAM" totals triangle-11 --numbers "$powers" 2> err || code=$?
 test $code = 2
 grep -q 'too many different sums' err
+
+# Seven U's of 28 circles fill a page, and each has a letter on all of its 27 stretches.
+for row in $(seq 0 2 12); do
+  for x in $(seq 14); do
+    echo "circle $x,$row at $x $row"
+    echo "circle $x,$((row + 1)) at $x $((row + 1))"
+  done
+  echo line $(seq -f "%g,$row" 14) $(seq -f "%g,$((row + 1))" 14 -1 1)
+done > bends.txt
+"$PROGRAM" make bends.txt -n 1 --level easy --seed 1 -o bends 2> err
+grep -q '7 pieces' err
+test "$(grep -c '>[A-Z]</text>' bends/puzzles-1.svg)" = 189
+
+# A large set stays as it was if no file may be as long as a page.
+cp -R all before
+code=0
+(ulimit -f 2; "$PROGRAM" make star-8 -n 112 --seed 2 -o all --replace 2> err) || code=$?
+test $code = 3
+diff -r before all
