@@ -27,6 +27,21 @@ pub fn save(path: Path, pages: [Page], may_replace: Bool) {
   claim before Folder.remove(_, _, _) { write_drafts returned _ }
   claim before Folder.rename(_, _, _, _, _) { write_drafts returned _ }
 
+  // There's no other way for it to remove or move a file.
+  claim never uses files except [
+    files.read,
+    Folder.open_or_create,
+    Folder.lock,
+    Folder.make_folders,
+    Folder.save,
+    Folder.sync,
+    Folder.sync_tree,
+    Folder.remove,
+    Folder.remove_tree,
+    Folder.rename,
+    io.remove_folder_if_empty,
+  ]
+
   was_there = io.exists(path)
   folder = Folder.open_or_create(path)
   _lock = folder.lock()
