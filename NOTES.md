@@ -1,9 +1,8 @@
 # Notes
 
 ## Open questions
-- Should a figure be refused if its letters can't be read even with one puzzle to a page? The ticket
-  only refuses one whose marks run out. We refuse it too, to keep rule 10. It takes lines that almost
-  lie on each other, such as four between the same two close circles of a large figure.
+- May a `set` row have a level of your own, as in `set 7 tricky`? We take "printed unchecked" to mean
+  that the puzzles aren't measured against it, and refuse any word but easy, medium or hard.
 
 ## Rules that must always hold
 1. Every number that I supply is used exactly once: it's either filled in or in the bank.
@@ -17,6 +16,10 @@
 8. `--replace` takes away none of my old set until all of the new one is written.
 9. However a run ends, it never leaves a page of puzzles without its own key, or pages of two sets.
 10. A pupil can tell which circles are on each line from a black-and-white copy.
+11. A new set never has an answer that's used in its record, however it's turned or reflected.
+12. Every puzzle that's saved with a record is in that record, however the run ends.
+13. A record only ever gains whole sets, at its end. Runs at the same time share no answer and lose
+    no row.
 
 ## Other rules that a user would notice
 - One completion means one among all totals, and not just with the total that's printed.
@@ -42,10 +45,11 @@
   fails. Lines that cross without sharing a circle don't join two pieces.
 - A set takes the possible totals in turn, in a random order. If there are too few different answers,
   nothing is saved.
-- Without `--seed`, each run makes a new set. The same seed and options make the same pages.
+- Without `--seed`, each run makes a new set. The same seed and options make the same pages, if the
+  same answers are used. So a set that was made with a record is printed again by `--again`.
 - Without `--per-page`, a page has the most of 4, 2 or 1 puzzles that keeps circles 9 mm across, and
-  any letters at a size of 2.8 mm. Circles under 4 mm across are refused, and so are letters that
-  would be under 2 mm with one puzzle to a page. A chosen `--per-page` may make letters smaller.
+  any letters at a size of 2.8 mm. Circles under 4 mm across are refused, and so are letters under
+  2 mm. The advice for letters is to lower `--per-page` only if one puzzle to a page would do.
 - A figure is refused if a circle is on no line, two circles are in one place, or a line runs through
   a circle that isn't on it, or its circles are so small that a round ring slips past one. Lines that
   run between the same two circles bow apart, even if one is only doubling back.
@@ -70,3 +74,13 @@
 - A comment at the end of a row needs a space after its `#`, so that a title can have `#2` in it.
 - A circle that's only on rings needs a place of its own.
 - A ready-made name wins over a file of that name, which can be given as `./star-6`.
+- A `puzzle` row that names no circle, or has a number that can't be read, is refused, whichever
+  figure it's for. A name may have `=` in it, since the number follows the last one.
+- A set's number is any that `--seed` takes, and `set 07` repeats `set 7`.
+- `make` says "answers left" only if a used answer has one of the totals that it tried. Otherwise, or
+  if the search gave up, it says what it would without a record.
+- If the record changes while `make` runs, as by another run or an editor, it starts its set afresh.
+- A record's folder isn't made for it, so `make` exits with 3 if that's missing.
+- A record that's one of the `--out` folder's pages, or is in its .magic-drafts, is refused with 2,
+  since saving pages could remove it.
+- `--again` has all of `--effort` for each row. Any effort will do for a row that `make` wrote.
