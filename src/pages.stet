@@ -67,6 +67,10 @@ pub fn render(design: Design, puzzles: [Puzzle], chosen: PerPage?) -> List<Page>
     fail too_crowded()
   }
 
+  if not design.has_letters_of(least_letter, design.smallest_scale(puzzles, per_page)) {
+    fail mistake("the marks on the lines would be too small to read, so lower --per-page")
+  }
+
   page_count = puzzles.size.ceil_div(per_page)
   List.filled_by(page_count, index => {
     first = index * per_page

@@ -224,7 +224,13 @@ test "a page has fewer puzzles if that's what the letters need, unless it's told
   scenarios.run(main.main, autostart: false, () => {
     expect printed_marks(side_by_side(4, 3), "-n 4").size == 4
     expect read_file("out/puzzles-4.svg") is not none
-    expect run_command("make figure -n 4 --per-page 4 -o four").stdout.contains(" on 1 page,")
+    expect run_command("make figure -n 4 --per-page 4 -o four").stderr.contains("lower --per-page")
+
+    // With a line fewer, four to a page leaves letters that are small, but can be read.
+    expect printed_marks(side_by_side(3, 3), "-n 4 --replace").size == 3
+    expect read_file("out/puzzles-2.svg") is not none
+    expect printed_marks(side_by_side(3, 3), "-n 4 --per-page 4 --replace").size == 3
+    expect read_file("out/puzzles-2.svg") is none
   })
 }
 
@@ -245,5 +251,31 @@ test "a round ring that's described twice has one set of letters" with scenarios
     expect run_command("make figure -n 1 -o out").exit_code == 0
     expect read_file("out/key-1.svg")?.count(">A</text>") == 4
     expect read_file("out/key-1.svg")?.count(">C</text>") == 0
+  })
+}
+
+test "a --per-page that would make the letters too small is refused" with scenarios {
+  places = [
+    "A at 0 0", "B at 8 0", "C at 8 8", "D at 0 8", "E at 3 3", "F at 11 3", "G at 11 11",
+    "H at 3 11",
+  ]
+  faces = ["A B C D", "E F G H", "A B F E", "D C G H", "A D H E", "B C G F"]
+  var cube = "title Cube\n"
+  for place in places { cube.add("circle {place}\n") }
+  for face in faces { cube.add("ring {face}\n") }
+
+  // The letters are 3.09 mm with one puzzle to a page, and would be 1.56 mm with two.
+  per_page = each(1, 2, 4, 6)
+  scenarios.run(main.main, autostart: false, () => {
+    write_file("cube.txt", cube)
+    ran = run_command("make cube.txt -n 3 --seed 1 --per-page {per_page} -o out")
+    if per_page > 1 {
+      expect ran.exit_code == 2 and ran.stdout == "" and read_file("out/key-1.svg") is none
+      expect ran.stderr.contains("too small to read, so lower --per-page")
+    } else {
+      svg = read_file("out/puzzles-1.svg") else panic("the page wasn't saved")
+      letters = svg.lines().filter(row => row.ends_with(">A</text>"))
+      expect letters.size > 0 and letters.all(row => attribute(row, "font-size") >= 2.0)
+    }
   })
 }
