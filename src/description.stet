@@ -4,6 +4,7 @@ import ./figure { Circle, Figure, Line }
 import ./geometry { Point, on_dial }
 import ./mistake { mistake }
 import ./placement
+import ./rows
 
 const max_coordinate = 1_000_000.0
 
@@ -23,18 +24,11 @@ type Draft {
 
 pub fn parse(text: Str) -> Description {
   var draft = Draft {}
-  for index, row in text.trim_prefix("\u{feff}").lines() {
-    draft.add_statement(row.words().list()) catch e { fail mistake("row {index + 1}: {e.message}") }
-  }
-
+  rows.read_each(text, (_, keyword, rest) => draft.add_statement(keyword, rest))
   draft.finish()
 }
 
-fn Draft.add_statement(edit self, all_words: [Str]) {
-  words = all_words[..all_words.find("#") else all_words.size]
-  keyword = words.first() else return
-  if keyword.starts_with("#") { return }
-  rest = words[1..]
+fn Draft.add_statement(edit self, keyword: Str, rest: [Str]) {
   match keyword {
     "title" => set_once(edit @title, keyword, rest)
     "numbers" => set_once(edit @numbers, keyword, rest)

@@ -13,7 +13,7 @@ pub type Notation { per_one: Denominator, uses_fractions: Bool }
 // The counts of units, in rising order.
 pub data NumberSet { units: List<Int>, notation: Notation }
 
-type Fraction { top: Int, bottom: Denominator }
+pub type Fraction { top: Int, bottom: Denominator }
 type Run { first: Fraction, last: Fraction, step: Fraction }
 
 // Reads a list such as "1-6, 8, 10-20 by 2", which must give one number for each circle.
@@ -85,7 +85,7 @@ fn ends_of(word: Str) -> (Str, Str) {
   (word, word)
 }
 
-fn parse_fraction(word: Str) -> Fraction {
+pub fn parse_fraction(word: Str) -> Fraction {
   fraction_of(word) else fail mistake("can't read \"{word}\" as a number such as 7, -2, 0.5 or 3/4")
 }
 
@@ -113,11 +113,13 @@ fn Notation.units_in(self, fraction: Fraction) -> Int {
 }
 
 // Reads a line total. Returns none if it isn't a whole count of units, so no line could have it.
-pub fn Notation.read_total(self, word: Str) -> Int? {
-  total = parse_fraction(word)
-  scaled = i128(total.top) * @per_one
-  if scaled % total.bottom != 0 { return none }
-  Int.of(scaled / total.bottom)
+pub fn Notation.read_total(self, word: Str) -> Int? { @whole_units(parse_fraction(word)) }
+
+// Returns none if the number isn't a whole count of units.
+pub fn Notation.whole_units(self, number: Fraction) -> Int? {
+  scaled = i128(number.top) * @per_one
+  if scaled % number.bottom != 0 { return none }
+  Int.of(scaled / number.bottom)
 }
 
 pub fn Notation.write(self, units: Int) -> Text {

@@ -71,6 +71,19 @@ pub fn Rules.accepts(self, arrangement: [Int], total: Int) -> Bool {
     and @lines.all(line => add_up(line, arrangement) == total)
 }
 
+// The total that every line has, or none if the arrangement isn't an answer.
+pub fn Rules.total_of(self, arrangement: [Int]) -> Int? {
+  claim every total: Int { is_answer(self, arrangement, total) == (result == total) }
+
+  // Other numbers could be too large to add up.
+  if arrangement.size != @numbers.size or not arrangement.all(number => @numbers.has(number)) {
+    return none
+  }
+
+  total = add_up(@lines[0], arrangement)
+  if @accepts(arrangement, total) { total } else { none }
+}
+
 fn add_up(line: [Size], arrangement: [Int]) -> Int {
   claim result == line_total(line, arrangement)
 

@@ -4,9 +4,14 @@ import ./description
 import ./figure { Figure }
 import ./presets
 import ./rules { Rules }
+import ./subject { Subject }
 
 // Takes a ready-made figure's name, or a description.
 pub fn figure_of(text: Str) -> Figure { description.parse(presets.describe(text) else text).figure }
+
+pub fn subject_of(text: Str, numbers: Text? = none) -> Subject {
+  Subject.new(description.parse(presets.describe(text) else text), numbers)
+}
 
 // The usual magic square, whose answers are well known.
 pub fn square(side: Int) -> Text {

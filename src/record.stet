@@ -1,0 +1,84 @@
+// The text in which a teacher keeps the sets that her class has had. README.md has the format.
+import ./mistake { mistake }
+import ./numbers { Fraction }
+import ./puzzle { Level }
+import ./rows
+import ./search { Answers }
+import ./subject { Subject }
+import ./symmetry
+
+type Entry { number: Fraction, is_starting: Bool }
+
+// A puzzle of any figure, with an entry for each circle's name. `number` is its place in the text.
+type Row { number: Int, set: Size, entries: Map<Text, Entry> }
+
+pub type Record {
+  levels: Map<Size, Level> = Map(),  // Each set's level, by its number.
+  last_set: Size? = none,
+  rows: List<Row> = [],
+}
+
+pub fn parse(text: Str) -> Record {
+  var record = Record {}
+  rows.read_each(text, (number, keyword, rest) => match keyword {
+    "set" => record.read_set(rest)
+    "puzzle" => record.read_puzzle(number, rest)
+    else => fail mistake("expected set or puzzle, but found {keyword}")
+  })
+
+  record
+}
+
+fn Record.read_set(edit self, words: [Str]) {
+  misshapen = mistake("write it as: set 7 easy, with a level of easy, medium or hard")
+  [digits, name] = words else fail misshapen
+  written = digits.to_int() else fail misshapen
+  (some(number), some(level)) = (Size.of(written), Level.from_name(name)) else fail misshapen
+  if @has_set(number) { fail mistake("there's already a set {number}") }
+  @levels[number] = level
+  @last_set = number
+}
+
+fn Record.read_puzzle(edit self, number: Int, words: [Str]) {
+  set = @last_set else fail mistake("a puzzle needs a row such as \"set 7 easy\" above it")
+  misshapen = mistake("write it as: puzzle A=1* B=2 C=3")
+  if words.is_empty() { fail misshapen }
+  var entries = Map<Text, Entry>()
+  for word in words {
+    // A circle's name may have an = in it, but a number can't.
+    (name, some(value)) = word.cut_last('=') else fail misshapen
+    if name.is_empty() { fail misshapen }
+    if entries.has(name) { fail mistake("{name} is named twice") }
+    entries[name] = Entry {
+      number: numbers.parse_fraction(value.strip_suffix("*") else value),
+      is_starting: value.ends_with("*"),
+    }
+  }
+
+  @rows.push(Row { number, set, entries })
+}
+
+pub fn Record.has_set(self, number: Size) -> Bool { @levels.has(number) }
+
+// Returns none unless the row fits: it names just the figure's circles, and is an answer.
+fn Row.answer_for(self, subject: Subject) -> List<Int>? {
+  if @entries.size != subject.figure.circles.size { return none }
+  var answer = List<Int>()
+  for circle in subject.figure.circles {
+    entry = try @entries.get(circle.name)
+    answer.push(try subject.notation.whole_units(entry.number))
+  }
+
+  if subject.rules.total_of(answer) is none { none } else { answer }
+}
+
+// The answers of the rows that fit, with all of their turns and reflections.
+pub fn Record.used(self, subject: Subject) -> Answers {
+  var used = Set<List<Int>>()
+  for row in @rows {
+    answer = row.answer_for(subject) else continue
+    for move in subject.symmetries { used.add(symmetry.apply(move, answer)) }
+  }
+
+  used
+}
