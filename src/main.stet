@@ -10,6 +10,7 @@ import ./plan { Plan }
 import ./presets
 import ./puzzle { Level }
 import ./puzzle_set { Request, TooFew }
+import ./record_file
 import ./saving
 import ./subject { Subject }
 import ./totals
@@ -40,6 +41,7 @@ data MakeOptions {
 data TotalsOptions {
   numbers: Text?,             // the numbers to place, such as 1-12 or "2-8 by 2, 11"
   total: Text?,               // try this line total alone
+  record: cli.File?,          // count only the answers that this record hasn't used
   count_to: Positive = 1000,  // stop counting a total's answers here
   effort: Positive = 10,      // how long to search, roughly in seconds
 }
@@ -126,11 +128,21 @@ fn explain(shortage: TooFew, command: Command) -> Text {
 
 fn list_totals(figure: cli.File, options: TotalsOptions) {
   subject = read_subject(figure, options.numbers)
-  tallies = subject.survey(options.total, options.count_to, options.effort * effort_unit)
+  used = match options.record {
+    some(file) => record_file.read(file.path(), file.text()).used(subject)
+    none => Set<List<Int>>()
+  }
+
+  tallies = subject.survey(options.total, options.count_to, options.effort * effort_unit, used)
   circles = subject.rules.numbers.size.with_noun("circle", "circles")
   lines = subject.rules.lines.size.with_noun("line", "lines")
   symmetries = subject.symmetries.size.with_noun("symmetry", "symmetries")
-  findings = totals.report(tallies, subject.notation, tried_all: options.total is none)
+  findings = totals.report(
+    tallies,
+    subject.notation,
+    tried_all: options.total is none,
+    has_record: options.record is not none,
+  )
   io.write_stdout("{circles}, {lines}, {symmetries}\n{findings}")
 }
 

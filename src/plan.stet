@@ -204,6 +204,13 @@ fn checks_for(known: [Equation], order: [Size], depth: Size, is_filled: [Bool]) 
   checks
 }
 
+// Whether a search meets this answer, and doesn't leave it out as a turned copy.
+pub fn Plan.keeps(self, answer: [Int]) -> Bool {
+  claim result == is_kept_by(@steps, answer)
+
+  @steps.all(step => step.above.all(earlier => answer[earlier] < answer[step.circle]))
+}
+
 // What each equation's circles have to add up to.
 pub fn Plan.targets(self, total: Int) -> List<Int> {
   claim result.size == @equations.size

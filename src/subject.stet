@@ -5,6 +5,7 @@ import ./numbers { Notation }
 import ./outline { Outline }
 import ./plan { Plan }
 import ./rules { Rules, has_answer }
+import ./search { Answers }
 import ./symmetry { Symmetry, are_symmetries_of }
 import ./totals { Tally }
 
@@ -51,7 +52,13 @@ pub fn Subject.totals_to_try(self, plan: Plan, chosen: Text?) -> List<Int> {
   if @notation.read_total(word) is some(total) { [total] } else { [] }
 }
 
-pub fn Subject.survey(self, chosen: Text?, enough: Size, effort: Int) -> List<Tally> {
+pub fn Subject.survey(
+  self,
+  chosen: Text?,
+  enough: Size,
+  effort: Int,
+  used: Answers,
+) -> List<Tally> {
   claim if succeeds {
     every tally in result { tally.is_true_of(@rules) }
   }
@@ -68,5 +75,5 @@ pub fn Subject.survey(self, chosen: Text?, enough: Size, effort: Int) -> List<Ta
   }
 
   plan = Plan.new(@rules, @symmetries)
-  totals.survey(plan, @totals_to_try(plan, chosen), enough, effort)
+  totals.survey(plan, @totals_to_try(plan, chosen), enough, effort, used)
 }

@@ -11,8 +11,11 @@ import ./search { Answers }
 // Each of these takes memory and a search of its own.
 const max_sums = 2_000_000
 
-// If it isn't complete, the total may have more answers than were found.
-pub data Tally { total: Int, found: Size, is_complete: Bool }
+// If it isn't complete, the total may have more answers than were found. Those that were found
+// include all the `used` ones, which a record has.
+pub data Tally { total: Int, found: Size, used: Size, is_complete: Bool } where used <= found
+
+fn Tally.unused(self) -> Int { @found - @used }
 
 // A total is called possible only if it has an answer, and impossible only if it has none.
 pub spec fn Tally.is_true_of(self, rules: Rules) -> Bool {
@@ -85,17 +88,27 @@ fn add_to_each(edit sums: List<Set<Int>>, number: Int) {
   }
 }
 
-// Searches each total until it's exhausted, or has `enough` answers, or the effort is spent. The
-// totals take short turns that grow, so that neither a hard total nor an unlucky start holds up the
-// rest.
-pub fn survey(plan: Plan, totals: [Int], enough: Size, effort: Int) -> List<Tally> {
+// Searches each total until it's exhausted, or has `enough` unused answers, or the effort is spent.
+// The totals take short turns that grow, so that neither a hard total nor an unlucky start holds up
+// the rest.
+pub fn survey(
+  plan: Plan,
+  totals: [Int],
+  enough: Size,
+  effort: Int,
+  used: Answers = Set(),
+) -> List<Tally> {
   claim result.size == totals.size
   claim every index, tally in result {
     tally.total == totals[index] and tally.is_true_of(plan.rules)
   }
 
-  var tallies = totals.map(total => Tally { total, found: 0, is_complete: false })
-  var answers = List.filled(totals.size, Set<List<Int>>())
+  var answers = kept_by_total(plan, totals, used)
+  var tallies = List.filled_by(totals.size, index => {
+    known = answers[index].size
+    Tally { total: totals[index], found: known, used: known, is_complete: false }
+  })
+
   var rng = random.new(0), left = effort, turn = search.first_turn
   while left > 0 and tallies.any(tally => tally.is_open(enough)) {
     invariant are_sound(tallies, answers, totals, plan.rules)
@@ -105,8 +118,9 @@ pub fn survey(plan: Plan, totals: [Int], enough: Size, effort: Int) -> List<Tall
 
       if left <= 0 or not tallies[index].is_open(enough) { continue }
       edit met = answers[index]
-      ending = search.take_turn(plan, total, turn, edit rng, edit left, edit met, enough)
-      tally = Tally { total, found: met.size, is_complete: ending is :exhausted }
+      wanted = tallies[index].used + enough
+      ending = search.take_turn(plan, total, turn, edit rng, edit left, edit met, wanted)
+      tally = Tally { ..tallies[index], found: met.size, is_complete: ending is :exhausted }
       prove are_answers(met, plan.rules, total)
       prove tally.is_true_of(plan.rules) by {
         if met.size > 0 { prove is_answer(plan.rules, met.keys()[0], total) }
@@ -123,19 +137,40 @@ pub fn survey(plan: Plan, totals: [Int], enough: Size, effort: Int) -> List<Tall
   tallies
 }
 
-fn Tally.is_open(self, enough: Size) -> Bool { not @is_complete and @found < enough }
+// For each total, those of these answers that a search by the plan would meet.
+fn kept_by_total(plan: Plan, totals: [Int], answers: Answers) -> List<Answers> {
+  claim result.size == totals.size
+  claim every index, total in totals { are_answers(result[index], plan.rules, total) }
+
+  var kept = List.filled(totals.size, Set<List<Int>>())
+  for answer in answers {
+    if not plan.keeps(answer) { continue }
+    total = plan.rules.total_of(answer) else panic("an answer has a total")
+    if totals.find(total) is some(index) { kept[index].add(answer) }
+  }
+
+  kept
+}
+
+fn Tally.is_open(self, enough: Size) -> Bool { not @is_complete and @unused() < enough }
 
 // Unless `tried_all`, the tallies are for one chosen total.
-pub fn report(tallies: [Tally], notation: Notation, tried_all: Bool = true) -> Text {
+pub fn report(
+  tallies: [Tally],
+  notation: Notation,
+  tried_all: Bool = true,
+  has_record: Bool = false,
+) -> Text {
   var text = ""
   possible = tallies.filter(tally => tally.found > 0)
   if not possible.is_empty() {
-    text.add("Total  Answers, not counting turns and reflections\n")
+    heading = if has_record { "Answers left" } else { "Answers" }
+    text.add("Total  {heading}, not counting turns and reflections\n")
   }
 
   for tally in possible {
     more = if tally.is_complete { "" } else { " or more" }
-    text.add("{notation.write(tally.total).pad_start(5)}  {tally.found.with_commas()}{more}\n")
+    text.add("{notation.write(tally.total).pad_start(5)}  {tally.unused().with_commas()}{more}\n")
   }
 
   undecided = tallies.filter(tally => tally.found == 0 and not tally.is_complete)

@@ -69,9 +69,10 @@ test "the report lists just the possible totals, and names each that's undecided
     report(tallies, numbers.parse("1", 1).notation).lines().map(row => row.words().list().join(" "))
   var expected = List<Text>(), undecided = List<Text>()
   for tally in tallies {
+    left = (tally.found - tally.used).with_commas()
     match (tally.found > 0, tally.is_complete) {
-      (true, true) => expected.push("{tally.total} {tally.found.with_commas()}")
-      (true, false) => expected.push("{tally.total} {tally.found.with_commas()} or more")
+      (true, true) => expected.push("{tally.total} {left}")
+      (true, false) => expected.push("{tally.total} {left} or more")
       (false, false) => undecided.push("{tally.total}")
       (false, true) => {}
     }
@@ -89,4 +90,35 @@ test "the report lists just the possible totals, and names each that's undecided
     if expected.is_empty() { "No total is possible." } else { "No other total is possible." }
   )
   expect rows == expected
+}
+
+test "each used answer takes one from its total's count, before that's cut off" (seed: Int) {
+  var rng = random.new(seed), used = Set<List<Int>>()
+  symmetries = symmetry.find_all(figure_of("wheel-6"))
+  plan = Plan.new(rules_of("wheel-6"), symmetries)
+  answers = all_answers(plan.rules)
+  for answer in rng.sample(answers, rng.below(25)) {
+    for move in symmetries { used.add(symmetry.apply(move, answer)) }
+  }
+
+  enough = 1 + rng.below(5)
+  tallies = survey(plan, candidates(plan), enough, 1_000_000_000, used)
+  expect tallies.filter(tally => tally.found > 0).map(tally => tally.total) == [10, 12, 14]
+  for tally in tallies {
+    left =
+      answers.count(each => total_of(plan.rules, each) == tally.total and not used.has(each)) / 12
+    expect tally.unused() == min(left, enough) and tally.is_complete == (left < enough)
+  }
+}
+
+test "a total that has a used answer is possible, even if the effort runs out" {
+  plan = Plan.new(rules_of("star-6"), [])
+  answer: List<Int> = [2, 10, 8, 5, 11, 6, 9, 7, 4, 3, 12, 1]
+  tallies = survey(plan, [26], 5, 1, Set.of([answer]))
+  expect report(tallies, numbers.parse("1", 1).notation, has_record: true) == """
+    Total  Answers left, not counting turns and reflections
+       26  0 or more
+    No other total is possible.
+
+    """
 }

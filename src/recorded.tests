@@ -1,0 +1,101 @@
+// Runs the real main with --record, on a simulated machine.
+import server/scenarios { CommandResult, main_host, read_file, run_command, write_file }
+import ./main
+
+fn with_tool(scene: fn()) { scenarios.run(main.main, autostart: false, scene) }
+
+// The command has to fail with these words, and change no file or folder.
+fn expect_refusal(command: Str, exit_code: u8, words: Str) {
+  before = main_host().edit_disk(disk => (copy disk.files, copy disk.folders))
+  ran = run_command(command)
+  expect ran.stderr.contains(words) and ran.exit_code == exit_code and ran.stdout == ""
+  expect main_host().edit_disk(disk => disk.files == before.0 and disk.folders == before.1)
+}
+
+const tuesday_club = """
+  # Tuesday club
+  set 7 easy
+  puzzle rim1=2* rim2=3* rim3=5 rim4=4 hub=1*
+
+  set 8 hard # from a book
+  puzzle hub=1 rim4=2 rim3=3 rim2=5 rim1=4
+  puzzle A=1* B=2* C=3 a1=6 b1=4 c1=5
+  puzzle rim1=2 rim2=3 rim3=6 rim4=5 hub=4
+  puzzle rim1=1 rim2=5 rim3=2 rim4=4 hub=3
+  """
+
+test "totals counts what's left, and still lists a total that's used up" with scenarios {
+  with_tool(() => {
+    write_file("class.txt", tuesday_club)
+    expect run_command("totals wheel-4 --record class.txt") == CommandResult {
+      stdout: """
+        5 circles, 2 lines, 8 symmetries
+        Total  Answers left, not counting turns and reflections
+            8  0
+            9  1
+           10  1
+        No other total is possible.
+
+        """,
+    }
+
+    expect run_command("totals wheel-4 --record class.txt --total 8").stdout.ends_with("  8  0\n")
+    expect read_file("class.txt") == tuesday_club
+  })
+}
+
+test "--count-to counts only unused answers, and fractions match decimals" with scenarios {
+  with_tool(() => {
+    write_file(
+      "mine.txt",
+      """
+        title Halves
+        numbers 0.5, 1, 1.5, 2, 2.5, 3, 3.5
+        line rim6 hub rim3
+        line rim2 hub rim5
+        line rim4 hub rim1
+        around rim1 rim2 rim3 rim4 rim5 rim6 radius 3 turned 30
+        """,
+    )
+    write_file(
+      "halves.txt",
+      """
+        set 1 medium
+        puzzle rim1=1 rim2=3/2 rim3=2 rim4=7/2 rim5=3 rim6=5/2 hub=1/2
+        puzzle rim1=1 rim2=2 rim3=1.5 rim4=3.5 rim5=2.5 rim6=3 hub=0.5
+        set 2 medium
+        puzzle rim1=1.5 rim2=2 rim3=3.5 rim4=3 rim5=2.5 rim6=1 hub=0.5
+        puzzle rim1=1 rim2=3 rim3=2 rim4=3.5 rim5=1.5 rim6=2.5 hub=0.5
+        puzzle rim1=0.5 rim2=1 rim3=1.5 rim4=3.5 rim5=3 rim6=2.5 hub=2
+        """,
+    )
+    expect run_command("totals mine.txt --record halves.txt --count-to 2").stdout == """
+      7 circles, 3 lines, 12 symmetries
+      Total  Answers left, not counting turns and reflections
+          5  1
+          6  2 or more
+          7  2 or more
+      No other total is possible.
+
+      """
+  })
+}
+
+test "a record that can't be read is refused" with scenarios {
+  command = "totals wheel-4"
+  with_tool(() => {
+    write_file("wrong.txt", "set 1 easy\n\nset 1 hard\n")
+    write_file("latin.txt", [u8('#'), 0xe9])
+    write_file("folder/note.txt", "")
+    write_file("private.txt", tuesday_club)
+    main_host().edit_disk(disk => { disk.denied = ["private.txt"] })
+    expect_refusal("{command} --record wrong.txt", 2, "wrong.txt: row 3: ")
+    for name in ["latin.txt", "folder", "private.txt"] {
+      expect_refusal("{command} --record {name}", 2, "{name}: ")
+    }
+  })
+}
+
+test "totals refuses a missing record" with scenarios {
+  with_tool(() => expect_refusal("totals wheel-4 --record class.txt", 2, "class.txt: no such file"))
+}
