@@ -2,16 +2,22 @@
 import random
 import ./plan { Plan }
 import ./puzzle { Level, Puzzle }
-import ./rules { Rules, has_answer }
-import ./search
+import ./rules { Rules, has_answer, is_answer }
+import ./search { Answers }
 import ./symmetry { Symmetry, are_symmetries_of }
 
 spec fn matches_under(move: [Size], a: [Int], b: [Int]) -> Bool {
   every circle in 0..move.size { a.get(circle) == b.get(move[circle]) }
 }
 
-spec fn is_copy(a: [Int], b: [Int], symmetries: [Symmetry]) -> Bool {
+pub spec fn is_copy(a: [Int], b: [Int], symmetries: [Symmetry]) -> Bool {
   any move in symmetries { matches_under(move, a, b) }
+}
+
+spec fn is_used_up(rules: Rules, total: Int, used: Answers) -> Bool {
+  every answer: List<Int> {
+    if is_answer(rules, answer, total) { used.has(answer) }
+  }
 }
 
 pub type PuzzleSet {
@@ -59,33 +65,50 @@ fn is_moved_by(move: [Size], a: [Int], b: [Int]) -> Bool {
 // `effort` is how long to look for each new answer.
 pub data Request { totals: List<Int>, count: Size, level: Level, seed: Int, effort: Int }
 
-// If it's certain, there are no more different answers than were found.
-pub data TooFew { found: Size, is_certain: Bool }
+// If it's certain, there are no more different answers than were found, besides any that are used.
+pub data TooFew { found: Size, is_certain: Bool, some_are_used: Bool }
 
-// The totals take turns, so that a set has as many of them as it can.
-pub fn make(rules: Rules, symmetries: [Symmetry], request: Request) -> PuzzleSet {
+// The totals take turns, so that a set has as many of them as it can. `used` has the answers to
+// leave out, with all of their turns and reflections.
+pub fn make(
+  rules: Rules,
+  symmetries: [Symmetry],
+  request: Request,
+  take used: Answers = Set(),
+) -> PuzzleSet {
   proved require are_symmetries_of(rules, symmetries)
   claim if succeeds { result.puzzles.size == request.count }
   claim if succeeds { result.rules == rules and result.symmetries == symmetries }
-  claim if fails TooFew { found: 0, is_certain: true } {
+  claim if succeeds {
+    every each in result.puzzles { not (old used).has(each.answer) }
+  }
+
+  claim if fails TooFew { found: 0, is_certain: true, some_are_used: false } {
     every total in request.totals { not has_answer(rules, total) }
   }
 
+  claim if fails TooFew { found: 0, is_certain: true, .. } {
+    every total in request.totals { is_used_up(rules, total, old used) }
+  }
+
+  some_are_used =
+    used.any(answer => rules.total_of(answer) is some(total) and request.totals.has(total))
+
   // With the symmetries, the plan would always put the small numbers in the same places.
   plan = Plan.new(rules, [])
-  var set = PuzzleSet { rules, symmetries }, taken = Set<List<Int>>()
+  var set = PuzzleSet { rules, symmetries }, taken = used
   var rng = random.new(request.seed), open = request.totals
   rng.shuffle(edit open)
 
   var left = request.effort, turn = search.first_turn, next = 0, size_last_round = 0
   while set.puzzles.size < request.count {
     invariant if set.puzzles.is_empty() {
-      taken.size == 0
-        and every total in request.totals { open.has(total) or not has_answer(rules, total) }
+      identical(taken, old used)
+        and every total in request.totals { open.has(total) or is_used_up(rules, total, old used) }
     }
 
     if open.is_empty() or left <= 0 {
-      fail TooFew { found: set.puzzles.size, is_certain: open.is_empty() }
+      fail TooFew { found: set.puzzles.size, is_certain: open.is_empty(), some_are_used }
     }
 
     if next >= open.size {

@@ -1,7 +1,13 @@
 import ./samples { figure_of, rules_of }
 import ./totals
 
-fn set_of(name: Str, count: Size, seed: Int = 1, effort: Int = 100_000_000) -> PuzzleSet {
+fn set_of(
+  name: Str,
+  count: Size,
+  seed: Int = 1,
+  effort: Int = 100_000_000,
+  used: Answers = Set(),
+) -> PuzzleSet {
   rules = rules_of(name)
   request = Request {
     totals: totals.candidates(Plan.new(rules, [])),
@@ -11,7 +17,7 @@ fn set_of(name: Str, count: Size, seed: Int = 1, effort: Int = 100_000_000) -> P
     effort,
   }
 
-  make(rules, symmetry.find_all(figure_of(name)), request)
+  make(rules, symmetry.find_all(figure_of(name)), request, used)
 }
 
 // Reads the answer's numbers around the edge of the figure, from its least number, in the direction
@@ -30,11 +36,19 @@ test "a set can have every different answer, and no more" (seed: u8) {
   // A wheel with 1 to 7 has three hubs, each with 48 answers in 12 positions.
   wheels = set_of("wheel-6", 12, seed).puzzles
   expect Set.of(wheels.map(each => necklace(each.answer, [0, 1, 2, 3, 4, 5]))).size == 12
-  expect set_of("wheel-6", 13, seed) fails TooFew { found: 12, is_certain: true }
+  expect set_of("wheel-6", 13, seed) fails TooFew {
+    found: 12,
+    is_certain: true,
+    some_are_used: false,
+  }
 
   triangles = set_of("triangle-3", 4, seed).puzzles
   expect triangles.map(each => each.total).sorted() == [9, 10, 11, 12]
-  expect set_of("triangle-3", 5, seed) fails TooFew { found: 4, is_certain: true }
+  expect set_of("triangle-3", 5, seed) fails TooFew {
+    found: 4,
+    is_certain: true,
+    some_are_used: false,
+  }
 }
 
 test "all 80 six-pointed stars differ around their tips" {
@@ -48,12 +62,36 @@ test "a set spreads over the totals" {
 }
 
 test "a search that gives up doesn't say that there are no answers" {
-  expect set_of("star-5", 1) fails TooFew { found: 0, is_certain: true }
-  expect set_of("star-6", 1, effort: 5) fails TooFew { found: 0, is_certain: false }
+  expect set_of("star-5", 1) fails TooFew { found: 0, is_certain: true, some_are_used: false }
+  expect set_of("star-6", 1, effort: 5) fails TooFew {
+    found: 0,
+    is_certain: false,
+    some_are_used: false,
+  }
 }
 
 test "a turned or reflected answer isn't added" {
   var set = set_of("star-6", 1), rng = random.new(1)
   copied = symmetry.apply(set.symmetries[each(0..12)], set.puzzles[0].answer)
   expect not set.add(Puzzle.new(set.rules, copied, 26, :easy, edit rng))
+}
+
+test "sets in a row can have every different answer, and none twice" (seed: u8) {
+  var used = Set<List<Int>>(), seen = Set<List<Int>>()
+  for count in [5, 5, 2] {
+    set = set_of("wheel-6", Size(count), seed, used: used)
+    for each in set.puzzles {
+      seen.add(necklace(each.answer, [0, 1, 2, 3, 4, 5]))
+      for move in set.symmetries { used.add(symmetry.apply(move, each.answer)) }
+    }
+
+    found = set_of("wheel-6", 13 - seen.size, seed, used: used).puzzles.size catch TooFew(e) {
+      expect e.is_certain and e.some_are_used
+      e.found
+    }
+
+    expect found == 12 - seen.size
+  }
+
+  expect seen.size == 12
 }

@@ -2,6 +2,7 @@
 import ./mistake { mistake }
 import ./numbers { Fraction }
 import ./puzzle { Level }
+import ./puzzle_set { PuzzleSet, Request, is_copy }
 import ./rows
 import ./search { Answers }
 import ./subject { Subject }
@@ -81,4 +82,19 @@ pub fn Record.used(self, subject: Subject) -> Answers {
   }
 
   used
+}
+
+pub fn Record.new_set(self, subject: Subject, request: Request) -> PuzzleSet {
+  claim if succeeds { result.rules == subject.rules }
+
+  // No new answer is that of a row that fits, however it's turned or reflected.
+  claim if succeeds {
+    every each in result.puzzles, row in @rows {
+      if row.answer_for(subject) is some(answer) {
+        not is_copy(each.answer, answer, subject.symmetries)
+      }
+    }
+  }
+
+  puzzle_set.make(subject.rules, subject.symmetries, request, @used(subject))
 }
