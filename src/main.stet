@@ -3,14 +3,15 @@ import io
 import system
 import ./description { Description }
 import ./lettering { Lettering }
-import ./marks
+import ./marks { Mark }
 import ./mistake { Mistake, mistake }
-import ./pages { Design, Paper, PerPage }
+import ./pages { Design, Page, Paper, PerPage }
 import ./plan { Plan }
 import ./presets
 import ./puzzle { Level }
-import ./puzzle_set { Request, TooFew }
-import ./record_file
+import ./puzzle_set { PuzzleSet, Request, TooFew }
+import ./record { Record }
+import ./record_file { Addition, Outdated }
 import ./saving
 import ./subject { Subject }
 import ./totals
@@ -34,6 +35,7 @@ data MakeOptions {
   per_page: PerPage?,      // 1, 2, 4 or 6, in place of as many as leave room to write
   paper: Paper = :a4,
   seed: Size?,            // make this set again, by the number at the foot of its pages
+  record: cli.File?,      // leave out the answers that are in this file, and add the new set to it
   replace: Bool,          // remove an earlier set's pages from the folder
   effort: Positive = 10,  // how long to search for each answer, roughly in seconds
 }
@@ -86,32 +88,86 @@ fn read_subject(figure: cli.File, numbers: Text?) -> Subject {
 fn make(figure: cli.File, options: MakeOptions) {
   subject = read_subject(figure, options.numbers)
   line_marks = marks.choose(subject.figure, subject.outline, options.effort * effort_unit)
+
+  // If the record changes meanwhile, the set might repeat an answer, so it's made afresh.
+  loop {
+    make_new(subject, line_marks, options) catch Outdated(_) { continue }
+    return
+  }
+}
+
+fn make_new(subject: Subject, line_marks: List<Mark>?, options: MakeOptions) {
+  file = match options.record {
+    some(named) => some(record_file.read_to_add(named.path(), named.text()))
+    none => none
+  }
+
+  earlier = file?.record else record.empty()
   request = Request {
+    seed: choose_seed(options.seed, earlier),
     totals: subject.totals_to_try(Plan.new(subject.rules, []), options.total),
     count: options.count,
     level: options.level,
-    seed: options.seed else Random.below(1_000_000),
     effort: options.effort * effort_unit,
   }
 
-  set = puzzle_set.make(subject.rules, subject.symmetries, request)
+  set = earlier.new_set(subject, request)
+  rendered = render(subject, line_marks, set, request.seed, request.level, options)
+  addition = file.map(found => Addition {
+    file: found,
+    rows: record.write_set(subject, request.seed, request.level, set.puzzles),
+  })
+
+  saving.save(options.out.path(), rendered, options.replace, addition)
+
+  var said = saved_line(request.seed, set, rendered, options.out)
+  if options.record is some(named) {
+    answers = (earlier.used_count(subject) + set.puzzles.size).with_noun("answer", "answers")
+    said.add("{named.text()} now has {answers} for this figure\n")
+  }
+
+  io.write_stdout(said)
+}
+
+fn choose_seed(chosen: Size?, earlier: Record) -> Size {
+  claim if succeeds { not earlier.has_set(result) }
+
+  seed = chosen else return earlier.free_number(Random.below(1_000_000))
+  if earlier.has_set(seed) {
+    fail mistake(
+      "the record already has set {seed}, so print it with --again {seed}, or choose another --seed"
+    )
+  }
+
+  seed
+}
+
+fn render(
+  subject: Subject,
+  line_marks: List<Mark>?,
+  set: PuzzleSet,
+  number: Int,
+  level: Level,
+  options: MakeOptions,
+) -> List<Page> {
+  proved require set.rules == subject.rules
+
   design = Design {
     title: subject.title,
-    footer: "Set {request.seed} · {request.level.name}",
+    footer: "Set {number} · {level.name}",
     outline: subject.outline,
     lettering: line_marks.map(chosen => Lettering.of(subject.figure, subject.outline, chosen)),
     notation: subject.notation,
     paper: options.paper,
   }
 
-  rendered = pages.render(design, set.puzzles, options.per_page)
-  saving.save(options.out.path(), rendered, options.replace)
+  pages.render(design, set.puzzles, options.per_page)
+}
 
+fn saved_line(number: Int, set: PuzzleSet, rendered: [Page], out: cli.File) -> Text {
   puzzles = set.puzzles.size.with_noun("puzzle", "puzzles")
   sheets = rendered.size.with_noun("page", "pages")
-  io.write_stdout(
-    "Saved set {request.seed} in {options.out.text()}: {puzzles} on {sheets}, with keys\n"
-  )
+  "Saved set {number} in {out.text()}: {puzzles} on {sheets}, with keys\n"
 }
 
 fn explain(shortage: TooFew, command: Command) -> Text {
@@ -119,6 +175,10 @@ fn explain(shortage: TooFew, command: Command) -> Text {
   scope = if chosen is some(total) { " with a total of {total}" } else { "" }
   answers = shortage.found.with_noun("answer", "answers") + scope
   match (shortage.is_certain, shortage.found) {
+    (true, 0) if shortage.some_are_used =>
+      "the figure has no answers left{scope}, so try other numbers or see `magic totals`"
+    (true, found) if shortage.some_are_used =>
+      "the figure has only {found.with_noun("answer", "answers")} left{scope}, so lower --count"
     (true, 0) => "there's no answer{scope}, so try other numbers or see `magic totals`"
     (true, _) =>
       "the figure has only {answers}, not counting turns and reflections, so lower --count"

@@ -1,7 +1,7 @@
 // The text in which a teacher keeps the sets that her class has had. README.md has the format.
 import ./mistake { mistake }
 import ./numbers { Fraction }
-import ./puzzle { Level }
+import ./puzzle { Level, Puzzle }
 import ./puzzle_set { PuzzleSet, Request, is_copy }
 import ./rows
 import ./search { Answers }
@@ -19,8 +19,10 @@ pub type Record {
   rows: List<Row> = [],
 }
 
+pub fn empty() -> Record { Record {} }
+
 pub fn parse(text: Str) -> Record {
-  var record = Record {}
+  var record = empty()
   rows.read_each(text, (number, keyword, rest) => match keyword {
     "set" => record.read_set(rest)
     "puzzle" => record.read_puzzle(number, rest)
@@ -59,7 +61,31 @@ fn Record.read_puzzle(edit self, number: Int, words: [Str]) {
   @rows.push(Row { number, set, entries })
 }
 
+pub fn write_set(subject: Subject, number: Int, level: Level, puzzles: [Puzzle]) -> Text {
+  var text = "set {number} {level.name}\n"
+  for each in puzzles {
+    text.add("puzzle")
+    for at, circle in subject.figure.circles {
+      star = if each.clues[at] is none { "" } else { "*" }
+      text.add(" {circle.name}={subject.notation.write(each.answer[at])}{star}")
+    }
+
+    text.add("\n")
+  }
+
+  text
+}
+
 pub fn Record.has_set(self, number: Size) -> Bool { @levels.has(number) }
+
+// The first number, from this one on, that no set has.
+pub fn Record.free_number(self, from: Size) -> Size {
+  claim not @has_set(result)
+
+  var number = from
+  while @has_set(number) { number += 1 }
+  number
+}
 
 // Returns none unless the row fits: it names just the figure's circles, and is an answer.
 fn Row.answer_for(self, subject: Subject) -> List<Int>? {
@@ -82,6 +108,14 @@ pub fn Record.used(self, subject: Subject) -> Answers {
   }
 
   used
+}
+
+// How many different answers are used. Each is known by the least of its turns and reflections.
+pub fn Record.used_count(self, subject: Subject) -> Int {
+  answers = @rows.filter_map(row => row.answer_for(subject))
+  Set.of(
+    answers.filter_map(answer => subject.symmetries.map(move => symmetry.apply(move, answer)).min())
+  ).size
 }
 
 pub fn Record.new_set(self, subject: Subject, request: Request) -> PuzzleSet {

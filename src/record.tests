@@ -79,3 +79,8 @@ test "numbers are compared by value, and not by their counts of units" {
   expect used_by("rim1=2 rim2=3 rim3=5 rim4=4 hub=1", "0.1-0.5 by 0.1").size == 0
   expect used_by("rim1=1/5 rim2=.3 rim3=1/2 rim4=0.40 hub=0.1", "0.1-0.5 by 0.1").size == 8
 }
+
+test "a number that's picked for a set is free" {
+  record = parse("set 7 easy\nset 9 easy\nset 8 easy")
+  expect record.free_number(each(7, 8, 9, 10)) == 10 and record.free_number(6) == 6
+}

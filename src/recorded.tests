@@ -1,5 +1,7 @@
 // Runs the real main with --record, on a simulated machine.
-import server/scenarios { CommandResult, main_host, read_file, run_command, write_file }
+import server/scenarios {
+  CommandResult, check_concurrent, main_host, read_file, run_command, write_file,
+}
 import ./main
 
 fn with_tool(scene: fn()) { scenarios.run(main.main, autostart: false, scene) }
@@ -82,7 +84,7 @@ test "--count-to counts only unused answers, and fractions match decimals" with 
 }
 
 test "a record that can't be read is refused" with scenarios {
-  command = "totals wheel-4"
+  command = each("totals wheel-4", "make wheel-4 -n 1 -o out")
   with_tool(() => {
     write_file("wrong.txt", "set 1 easy\n\nset 1 hard\n")
     write_file("latin.txt", [u8('#'), 0xe9])
@@ -98,4 +100,52 @@ test "a record that can't be read is refused" with scenarios {
 
 test "totals refuses a missing record" with scenarios {
   with_tool(() => expect_refusal("totals wheel-4 --record class.txt", 2, "class.txt: no such file"))
+}
+
+test "make takes what's left, and adds its set after all the earlier text" with scenarios {
+  make = "make wheel-4 --record class.txt"
+  with_tool(() => {
+    write_file("class.txt", tuesday_club)
+    expect_refusal("{make} -n 3 --seed 9 -o out", 1, "only 2 answers left")
+    expect_refusal("{make} -n 2 --total 9 -o out", 1, "has only 1 answer with a total of 9")
+    expect_refusal("{make} -n 1 --total 8 -o out", 1, "no answers left with a total of 8")
+    expect_refusal("{make} -n 1 --total 7 -o out", 1, "there's no answer with a total of 7")
+    expect run_command("{make} -n 2 --seed 9 -o out") == CommandResult {
+      stdout: "Saved set 9 in out: 2 puzzles on 1 page, with keys\nclass.txt now has 3 answers for this figure\n",
+    }
+
+    added = read_file("class.txt")?.strip_prefix("{tuesday_club}\nset 9 medium\n") else ""
+    expect added.lines().map(row => row.starts_with("puzzle rim1=")) == [true, true]
+    expect_refusal("{make} -n 1 -o other", 1, "no answers left")
+    expect_refusal("make triangle-3 --record class.txt -n 1 --seed 9 -o other", 2, "--again")
+    expect_refusal("make triangle-3 --record class.txt -n 1 -o out", 2, "--replace")
+  })
+}
+
+test "a missing record is created, but only by a run that saves its set" with scenarios {
+  make = "make wheel-4 --record class.txt --seed 1 -o out"
+  with_tool(() => {
+    expect_refusal("{make} -n 4", 1, "the figure has only 3 answers, not counting")
+    expect_refusal("make wheel-32 -n 1 --per-page 6 --record class.txt -o out", 2, "--per-page")
+    expect run_command("{make} -n 1").stdout
+      .ends_with("\nclass.txt now has 1 answer for this figure\n")
+    expect read_file("class.txt")?.starts_with("set 1 medium\npuzzle ") == true
+    expect run_command("make wheel-4 --record class.txt -n 1 -o next").exit_code == 0
+    expect_refusal("make wheel-4 --record class.txt -o last", 1, "only 1 answer left")
+  })
+}
+
+test "two runs at once end as if one had followed the other" with scenarios {
+  make = "make wheel-4 --record class.txt"
+  second = each(
+    "-n 1 --seed 2 -o b",
+    "-n 2 --seed 2 -o b",
+    "-n 1 --seed 1 -o b",
+    "-n 1 --seed 2 -o a --replace",
+  )
+  is_new = each(true, false)
+  with_tool(() => {
+    if not is_new { write_file("class.txt", "# mine\n") }
+    check_concurrent("{make} -n 2 --seed 1 -o a", "{make} {second}")
+  })
 }

@@ -3,6 +3,7 @@
 import io { Folder }
 import ./mistake { mistake }
 import ./pages { Page }
+import ./record_file { Addition }
 
 // A new set waits in this subfolder until all of it is written. A run that's killed may leave it.
 const drafts = ".magic-drafts"
@@ -19,13 +20,19 @@ fn page_name(side: Str, index: Int, page_count: Int) -> Text {
 
 fn draft_of(name: Str) -> Text { "{drafts}/{name}.part" }
 
-pub fn save(path: Path, pages: [Page], may_replace: Bool) {
+// `addition` has the set's rows, if it's to go in a record.
+pub fn save(path: Path, pages: [Page], may_replace: Bool, addition: Addition? = none) {
   claim if not may_replace { Folder.remove never called }
   claim before Folder.remove_tree(_, removed, _) { removed == drafts }
 
   // Nothing of the old set is removed, or has a page moved over it, until the new one is written.
   claim before Folder.remove(_, _, _) { write_drafts returned _ }
   claim before Folder.rename(_, _, _, _, _) { write_drafts returned _ }
+
+  // The set is recorded after its pages are written, and before any page comes or goes.
+  claim before Addition.commit(_) { write_drafts returned _ }
+  claim before Folder.remove(_, _, _) { addition is none or Addition.commit returned _ }
+  claim before Folder.rename(_, _, _, _, _) { addition is none or Addition.commit returned _ }
 
   // There's no other way for it to remove or move a file.
   claim never uses files except [
@@ -40,6 +47,7 @@ pub fn save(path: Path, pages: [Page], may_replace: Bool) {
     Folder.remove_tree,
     Folder.rename,
     io.remove_folder_if_empty,
+    Addition.commit,
   ]
 
   was_there = io.exists(path)
@@ -56,6 +64,7 @@ pub fn save(path: Path, pages: [Page], may_replace: Bool) {
 
   {
     write_drafts(folder, pages)
+    if addition is some(rows) { rows.commit() }
     if may_replace { remove_pages(folder, earlier) }
     publish_drafts(folder, pages.size)
   } catch e {
