@@ -243,3 +243,27 @@ test "three lines that bend at a hub have letters, so a copy doesn't look like a
     }
   })
 }
+
+test "ten weeks of stars repeat no answer, and the record has each puzzle as it was printed"
+    with scenarios {
+  set_time_limit(120s)
+  numbers = run_of(one, 12)
+  scenarios.run(main.main, autostart: false, () => {
+    var keys = List<Card>()
+    for week in 1..=10 {
+      said = run_command("make star-6 --level easy --record class.txt -o out --replace").stdout
+      expect said.ends_with("class.txt now has {4 * week} answers for this figure\n")
+      keys.append(read_cards("key", 4, 4))
+    }
+
+    text = read_file("class.txt") else panic("the record wasn't saved")
+    rows = text.lines().filter_map(row => row.strip_prefix("puzzle "))
+    expect rows.size == 40
+    for index, key in keys {
+      expect keys[..index].all(earlier => not is_congruent(earlier, key, numbers))
+      written =
+        rows[index].words().map(word => (some(amount(between(word, "=", "*"))), word.has('*')))
+      expect written == key.spots.map(spot => (spot.number, spot.is_shaded))
+    }
+  })
+}

@@ -149,3 +149,7 @@ test "two runs at once end as if one had followed the other" with scenarios {
     check_concurrent("{make} -n 2 --seed 1 -o a", "{make} {second}")
   })
 }
+
+test "a record that can't be written exits with 3, and no page is saved" with scenarios {
+  with_tool(() => expect_refusal("make wheel-6 --record nowhere/class.txt -o out", 3, "class.txt"))
+}

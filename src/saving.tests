@@ -1,4 +1,5 @@
 import system { FakeDisk }
+import ./record_file { Outdated }
 
 with Fs, Disk, FileInfo, FileControl = FakeDisk.new()
 
@@ -112,4 +113,59 @@ test "wherever a run is cut short, the disk has all of one set, and shows only p
   expect [old_set, new_set].any(set => texts_of(set).all(text => texts_in(Fs.files).has(text)))
   if not is_saved { save("s", new_set, true) }
   expect_just(new_set)
+}
+
+const old_rows = "set 1 easy\npuzzle A=1* B=2\n"
+const new_rows = "set 2 easy\npuzzle A=3* B=4\npuzzle A=5* B=6\n"
+
+fn save_recorded(pages: [Page], record_path: Path = "class.txt") {
+  file = record_file.read_to_add(record_path, "the record")
+  save("s", pages, true, Addition { file, rows: new_rows })
+}
+
+test "if the record or a page can't be written, both are left as they were" {
+  if each(true, false) { _ = save_old_set() }
+  if each(true, false) { io.save("class.txt", old_rows) }
+  (files, folders) = (copy Fs.files, copy Fs.folders)
+  new_set = set_of("new", 2)
+  Fs.free_bytes = texts_of(new_set).sum(text => text.size) + each(-1, 0, new_rows.size - 1)
+  expect save_recorded(new_set) fails io.Error { reason: :full, .. }
+  expect Fs.files == files and Fs.folders == folders
+}
+
+test "however a run ends, its set is recorded whole or not at all, and before a page changes" {
+  (old_set, new_set) = (set_of("old", 1), set_of("new", 2))
+  save("s", old_set, false)
+  io.save("s/notes.txt", "mine")
+  before = each(old_rows, "")
+  if before != "" { io.save("class.txt", before) }
+  old_pages = pages_on_disk()
+
+  // With no way to lose data, it's a call that fails, and not the power.
+  way_to_lose = each(none, some(0), some(1), some(2), some(3))
+  last_step = if way_to_lose is none { 2 * most_steps } else { most_steps }
+  step = each(0..=last_step)
+  if way_to_lose is none { Fs.failing_calls = [step] } else { Disk.power_loss_after = step }
+  is_saved = {
+    save_recorded(new_set)
+    true
+  } catch _ {
+    false
+  }
+
+  expect is_saved or step < last_step
+  Fs.failing_calls = []
+  if way_to_lose is some(seed) { Disk.restart(seed) }
+  after = Fs.files.get("class.txt")?.utf8_lossy() else ""
+  expect after == before + new_rows
+    or (after == before and not is_saved and pages_on_disk() == old_pages)
+  expect_part_of_one_set(old_set, new_set)
+}
+
+test "nothing is saved if the record was edited after it was read" {
+  if each(true, false) { io.save("class.txt", old_rows) }
+  file = record_file.read_to_add("class.txt", "the record")
+  io.save("class.txt", "# edited\n")
+  expect save("s", set_of("new", 1), false, Addition { file, rows: new_rows }) fails Outdated {}
+  expect io.read_text("class.txt") == "# edited\n" and not io.exists("s")
 }
