@@ -5,7 +5,7 @@ import ./description { Description }
 import ./lettering { Lettering }
 import ./marks { Mark }
 import ./mistake { Mistake, mistake }
-import ./pages { Design, Page, Paper, PerPage }
+import ./pages { Design, Paper, PerPage }
 import ./plan { Plan }
 import ./presets
 import ./puzzle { Level }
@@ -112,15 +112,12 @@ fn make_new(subject: Subject, line_marks: List<Mark>?, options: MakeOptions) {
   }
 
   set = earlier.new_set(subject, request)
-  rendered = render(subject, line_marks, set, request.seed, request.level, options)
   addition = file.map(found => Addition {
     file: found,
     rows: record.write_set(subject, request.seed, request.level, set.puzzles),
   })
 
-  saving.save(options.out.path(), rendered, options.replace, addition)
-
-  var said = saved_line(request.seed, set, rendered, options.out)
+  var said = save_set(subject, line_marks, set, request.seed, request.level, options, addition)
   if options.record is some(named) {
     answers = (earlier.used_count(subject) + set.puzzles.size).with_noun("answer", "answers")
     said.add("{named.text()} now has {answers} for this figure\n")
@@ -142,14 +139,16 @@ fn choose_seed(chosen: Size?, earlier: Record) -> Size {
   seed
 }
 
-fn render(
+// Returns the line that says what was saved.
+fn save_set(
   subject: Subject,
   line_marks: List<Mark>?,
   set: PuzzleSet,
   number: Int,
   level: Level,
   options: MakeOptions,
-) -> List<Page> {
+  addition: Addition?,
+) -> Text {
   proved require set.rules == subject.rules
 
   design = Design {
@@ -161,13 +160,17 @@ fn render(
     paper: options.paper,
   }
 
-  pages.render(design, set.puzzles, options.per_page)
-}
+  rendered = pages.render(design, set.puzzles, options.per_page)
+  if options.record is some(named)
+      and saving.is_in_the_way(named.path(), options.out.path(), rendered.size) {
+    fail mistake("saving the pages could remove {named.text()}, so keep the record somewhere else")
+  }
 
-fn saved_line(number: Int, set: PuzzleSet, rendered: [Page], out: cli.File) -> Text {
+  saving.save(options.out.path(), rendered, options.replace, addition)
+
   puzzles = set.puzzles.size.with_noun("puzzle", "puzzles")
   sheets = rendered.size.with_noun("page", "pages")
-  "Saved set {number} in {out.text()}: {puzzles} on {sheets}, with keys\n"
+  "Saved set {number} in {options.out.text()}: {puzzles} on {sheets}, with keys\n"
 }
 
 fn explain(shortage: TooFew, command: Command) -> Text {

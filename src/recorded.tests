@@ -153,3 +153,22 @@ test "two runs at once end as if one had followed the other" with scenarios {
 test "a record that can't be written exits with 3, and no page is saved" with scenarios {
   with_tool(() => expect_refusal("make wheel-6 --record nowhere/class.txt -o out", 3, "class.txt"))
 }
+
+test "a record may be kept with the pages, but not as one of them or among their drafts"
+    with scenarios {
+  make = "make wheel-6 -o out --replace --record"
+  with_tool(() => {
+    for name in ["out/key-1.svg", "./out/puzzles-1.svg", "out/.magic-drafts/class.txt"] {
+      expect_refusal("{make} {name}", 2, "could remove {name}")
+    }
+
+    for count in [4, 8] {
+      expect run_command("{make} out/class.txt").stdout.contains("now has {count} answers")
+    }
+
+    for name in ["out/key-7.svg", "out/.magic-drafts"] {
+      write_file(name, tuesday_club)
+      expect_refusal("{make} {name}", 2, "could remove {name}")
+    }
+  })
+}

@@ -20,6 +20,18 @@ fn page_name(side: Str, index: Int, page_count: Int) -> Text {
 
 fn draft_of(name: Str) -> Text { "{drafts}/{name}.part" }
 
+// Whether a save of this many pages could remove the file, or move a page over it.
+pub fn is_in_the_way(file: Path, path: Path, page_count: Size) -> Bool {
+  var names = io.list_names(path) catch io.Error { reason: :missing, .. } { [] }
+  names.retain(name => is_page_name(name))
+  names.push(drafts)
+  for side in ["puzzles", "key"] {
+    for index in 0..page_count { names.push(page_name(side, index, page_count)) }
+  }
+
+  io.is_within(file, path) and names.any(name => io.is_within(file, "{path}/{name}"))
+}
+
 // `addition` has the set's rows, if it's to go in a record.
 pub fn save(path: Path, pages: [Page], may_replace: Bool, addition: Addition? = none) {
   claim if not may_replace { Folder.remove never called }
