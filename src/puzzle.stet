@@ -1,5 +1,6 @@
 // Turns an answer into a puzzle, by blanking circles for as long as one completion is left.
 import random { Rng }
+import ./mistake { mistake }
 import ./rules { Rules, is_answer }
 import ./solver { completes }
 
@@ -44,6 +45,45 @@ pub fn Puzzle.new(rules: Rules, answer: [Int], total: Int, level: Level, edit rn
   }
 
   best
+}
+
+// Checks a puzzle whose starting numbers were chosen already, as in a record.
+pub fn Puzzle.checked(rules: Rules, answer: [Int], is_starting: [Bool], effort: Int) -> Puzzle {
+  require is_starting.size == answer.size
+  claim if succeeds { result.rules == rules and result.answer == answer }
+  claim if succeeds {
+    every circle, starts in is_starting { starts == (result.clues[circle] is not none) }
+  }
+
+  total = rules.total_of(answer) else panic("an answer has a total")
+  clues: List<Int?> = List.filled_by(answer.size, circle => if is_starting[circle] {
+    some(answer[circle])
+  } else {
+    none
+  })
+
+  clue_count = clues.count(clue => clue is not none)
+  if clue_count == 0 {
+    fail mistake("the puzzle has no starting number, so mark one with *")
+  }
+
+  if clue_count == clues.size { fail mistake("the puzzle has no blank, so remove a *") }
+
+  // Following up a guess tries each number against each line. The least patience is what
+  // `blank_if_fair` has, so that a puzzle of ours passes with any effort.
+  var patience: Size =
+    max(effort / rules.numbers.size / rules.lines.size, patience_for_other_totals)
+  if not solver.rules_out_others(rules, answer, clues, none, edit patience) {
+    if patience > 0 {
+      fail mistake("the starting numbers leave more than one completion")
+    }
+
+    fail mistake(
+      "can't show that there's one completion, so try a higher --effort, or more starting numbers"
+    )
+  }
+
+  Puzzle { rules, total, answer, clues }
 }
 
 // Blanks the circles in a random order. The first can always go, since one number is left for it.

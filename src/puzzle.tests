@@ -39,3 +39,29 @@ test "a harder star starts with fewer numbers" {
   expect puzzles.map(puzzle => puzzle.clue_count()) == [7, 5, 3]
   expect puzzles.map(puzzle => yields_to_subtraction(puzzle)) == [true, false, false]
 }
+
+test "chosen starting numbers are accepted just if they leave a blank, and one completion" (
+  seed: Int,
+) {
+  rules = random_rules(seed)
+  answers = all_answers(rules)
+  var rng = random.new(seed)
+  answer = rng.choice(answers) else return
+  is_starting = answer.map(_ => rng.chance(0.6))
+  completions = answers.count(other => {
+    List.filled_by(other.size, at => if is_starting[at] { answer[at] } else { other[at] }) == other
+  })
+
+  is_accepted = (Puzzle.checked(rules, answer, is_starting, 1_000_000).answer == answer) catch _ {
+    false
+  }
+
+  expect is_accepted == (completions == 1 and is_starting.has(true) and is_starting.has(false))
+}
+
+test "a puzzle of ours passes the check with the least effort" (seed: u8) {
+  var rng = random.new(seed)
+  made = Puzzle.attempt(rules_of("star-6"), star_answer, 26, :hard, edit rng)
+  expect Puzzle.checked(made.rules, star_answer, made.clues.map(clue => clue is not none), 1)
+    == made
+}

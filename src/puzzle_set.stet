@@ -31,8 +31,15 @@ pub type PuzzleSet {
     i == j or not is_copy(@puzzles[i].answer, @puzzles[j].answer, @symmetries)
   }
 
+pub fn PuzzleSet.new(rules: Rules, symmetries: [Symmetry]) -> PuzzleSet {
+  proved require are_symmetries_of(rules, symmetries)
+  claim result.rules == rules and result.symmetries == symmetries and result.puzzles.is_empty()
+
+  PuzzleSet { rules, symmetries }
+}
+
 // Returns false, and adds nothing, if the puzzle's answer is a copy of one that's in the set.
-fn PuzzleSet.add(edit self, take new: Puzzle) -> Bool {
+pub fn PuzzleSet.add(edit self, take new: Puzzle) -> Bool {
   require new.rules == @rules
   claim @rules == old @rules and @symmetries == old @symmetries
   claim @puzzles == if result { old @puzzles + [old new] } else { old @puzzles }
@@ -96,7 +103,7 @@ pub fn make(
 
   // With the symmetries, the plan would always put the small numbers in the same places.
   plan = Plan.new(rules, [])
-  var set = PuzzleSet { rules, symmetries }, taken = used
+  var set = PuzzleSet.new(rules, symmetries), taken = used
   var rng = random.new(request.seed), open = request.totals
   rng.shuffle(edit open)
 

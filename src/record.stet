@@ -132,3 +132,33 @@ pub fn Record.new_set(self, subject: Subject, request: Request) -> PuzzleSet {
 
   puzzle_set.make(subject.rules, subject.symmetries, request, @used(subject))
 }
+
+// A set as its rows give it. They may have been typed in, so each is checked, with all of `effort`.
+pub fn Record.earlier_set(self, number: Size, subject: Subject, effort: Int) -> (PuzzleSet, Level) {
+  claim if succeeds {
+    result.0.rules == subject.rules and result.0.symmetries == subject.symmetries
+  }
+
+  claim if succeeds {
+    result.0.puzzles.size == @rows.count(row => row.set == number)
+  }
+
+  level = @levels.get(number) else fail mistake("there's no set {number}")
+  var set = PuzzleSet.new(subject.rules, subject.symmetries)
+  for row in @rows {
+    if row.set != number { continue }
+    row.add_to(edit set, subject, effort) catch e { fail mistake("row {row.number}: {e.message}") }
+  }
+
+  if set.puzzles.is_empty() { fail mistake("set {number} has no puzzles") }
+  (set, level)
+}
+
+fn Row.add_to(self, edit set: PuzzleSet, subject: Subject, effort: Int) {
+  answer =
+    @answer_for(subject) else fail mistake("the puzzle doesn't fit this figure and these numbers")
+  is_starting = subject.figure.circles.map(circle => @entries.get(circle.name)?.is_starting == true)
+  if not set.add(Puzzle.checked(subject.rules, answer, is_starting, effort)) {
+    fail mistake("the puzzle repeats an earlier answer of its set, perhaps turned or reflected")
+  }
+}

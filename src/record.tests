@@ -1,3 +1,4 @@
+import ./plan { Plan }
 import ./samples { subject_of }
 
 fn complaint(text: Str) -> Text {
@@ -83,4 +84,42 @@ test "numbers are compared by value, and not by their counts of units" {
 test "a number that's picked for a set is free" {
   record = parse("set 7 easy\nset 9 easy\nset 8 easy")
   expect record.free_number(each(7, 8, 9, 10)) == 10 and record.free_number(6) == 6
+}
+
+test "a set is read back as it was written, whatever its names and numbers" {
+  subject = subject_of(
+    "around a=1 #2 *é set radius 1\nline a=1 = *é\nline #2 = set",
+    each(
+      "1-5",
+      "-0.5..0.5 by 0.25",
+      "-1/3..1 by 1/3",
+      "0.5, 3/4, 1, 1.25, 6/4",
+      "-1000000000..1000000000 by 500000000",
+      "-0.000000002..0.000000002 by 0.000000001",
+    ),
+  )
+  level = each(Level.all)
+  totals = subject.totals_to_try(Plan.new(subject.rules, []), none)
+  set = empty().new_set(subject, Request { totals, count: 3, level, seed: 7, effort: 1_000_000 })
+  record = parse(write_set(subject, 7, level, set.puzzles))
+  expect record.earlier_set(7, subject, 1) == (set, level) and record.used_count(subject) == 3
+}
+
+test "a set that's typed in is refused at its first bad row" {
+  (entries, reason) = each(
+    ("A=1* B=2* C=3 a1=6 b1=4 c1=5", "doesn't fit"),
+    ("rim1=1* rim2=5* rim3=2 rim4=4 hub=3*", "doesn't fit"),
+    ("rim1=1 rim2=2 rim3=5 rim4=4 hub=3", "no starting number"),
+    ("rim1=1* rim2=2* rim3=5* rim4=4* hub=3*", "no blank"),
+    ("rim1=1* rim2=2* rim3=5 rim4=4 hub=3", "more than one completion"),
+    ("rim1=4* rim2=5* rim3=3 rim4=2 hub=1*", "repeats"),
+  )
+  record =
+    parse("set 1 easy\npuzzle rim1=2* rim2=3* rim3=5 rim4=4 hub=1*\npuzzle {entries}\npuzzle A=1")
+  _ = record.earlier_set(1, subject_of("wheel-4"), 1) catch e {
+    expect e.message.starts_with("row 3: ") and e.message.contains(reason)
+    return
+  }
+
+  panic("the set was accepted")
 }
