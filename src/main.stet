@@ -27,18 +27,22 @@ type Command =
   | describe(figure: Text)  // print a ready-made figure's description, to start your own from
 
 data MakeOptions {
-  out: cli.File,           // the folder for the pages
-  numbers: Text?,          // the numbers to place, such as 1-12 or "2-8 by 2, 11"
-  count: Positive = 4,     // how many puzzles to make
-  total: Text?,            // use this line total alone, and not a mix of the possible ones
-  level: Level = :medium,  // an easy puzzle needs no guessing
-  per_page: PerPage?,      // 1, 2, 4 or 6, in place of as many as leave room to write
+  out: cli.File,       // the folder for the pages
+  numbers: Text?,      // the numbers to place, such as 1-12 or "2-8 by 2, 11"
+  count: Positive?,    // how many puzzles to make (4 by default)
+  total: Text?,        // use this line total alone, and not a mix of the possible ones
+  level: Level?,       // an easy puzzle needs no guessing (medium by default)
+  per_page: PerPage?,  // 1, 2, 4 or 6, in place of as many as leave room to write
   paper: Paper = :a4,
-  seed: Size?,            // make this set again, by the number at the foot of its pages
-  record: cli.File?,      // leave out the answers that are in this file, and add the new set to it
-  replace: Bool,          // remove an earlier set's pages from the folder
+  seed: Size?,  // the set's number, which makes the same set again if there's no record
+  record: cli.File?,  // leave out the answers that are in this file, and add the new set to it
+  again: Size?,  // print this set of the record again, by the number at the foot of its pages
+  replace: Bool,  // remove an earlier set's pages from the folder
   effort: Positive = 10,  // how long to search for each answer, roughly in seconds
 }
+  where again is none or record is not none, "--again needs --record",
+    again is none or (seed is none and count is none and total is none and level is none),
+    "--again can't be used with --seed, --count, --total or --level"
 
 data TotalsOptions {
   numbers: Text?,             // the numbers to place, such as 1-12 or "2-8 by 2, 11"
@@ -89,11 +93,34 @@ fn make(figure: cli.File, options: MakeOptions) {
   subject = read_subject(figure, options.numbers)
   line_marks = marks.choose(subject.figure, subject.outline, options.effort * effort_unit)
 
-  // If the record changes meanwhile, the set might repeat an answer, so it's made afresh.
   loop {
-    make_new(subject, line_marks, options) catch Outdated(_) { continue }
+    {
+      match (options.record, options.again) {
+        (some(named), some(number)) => make_again(subject, line_marks, named, number, options)
+        else => make_new(subject, line_marks, options)
+      }
+    } catch Outdated(_) {
+      // The record has changed, so a new set might repeat an answer, and is made afresh.
+      continue
+    }
+
     return
   }
+}
+
+fn make_again(
+  subject: Subject,
+  line_marks: List<Mark>?,
+  named: cli.File,
+  number: Size,
+  options: MakeOptions,
+) {
+  earlier = record_file.read(named.path(), named.text())
+  (set, level) = earlier.earlier_set(number, subject, options.effort * effort_unit) catch e {
+    fail mistake("{named.text()}: {e.message}")
+  }
+
+  io.write_stdout(save_set(subject, line_marks, set, number, level, options, none))
 }
 
 fn make_new(subject: Subject, line_marks: List<Mark>?, options: MakeOptions) {
@@ -106,8 +133,8 @@ fn make_new(subject: Subject, line_marks: List<Mark>?, options: MakeOptions) {
   request = Request {
     seed: choose_seed(options.seed, earlier),
     totals: subject.totals_to_try(Plan.new(subject.rules, []), options.total),
-    count: options.count,
-    level: options.level,
+    count: options.count else 4,
+    level: options.level else :medium,
     effort: options.effort * effort_unit,
   }
 

@@ -84,7 +84,7 @@ test "--count-to counts only unused answers, and fractions match decimals" with 
 }
 
 test "a record that can't be read is refused" with scenarios {
-  command = each("totals wheel-4", "make wheel-4 -n 1 -o out")
+  command = each("totals wheel-4", "make wheel-4 -n 1 -o out", "make wheel-4 --again 7 -o out")
   with_tool(() => {
     write_file("wrong.txt", "set 1 easy\n\nset 1 hard\n")
     write_file("latin.txt", [u8('#'), 0xe9])
@@ -98,8 +98,9 @@ test "a record that can't be read is refused" with scenarios {
   })
 }
 
-test "totals refuses a missing record" with scenarios {
-  with_tool(() => expect_refusal("totals wheel-4 --record class.txt", 2, "class.txt: no such file"))
+test "totals and --again refuse a missing record" with scenarios {
+  command = each("totals wheel-4", "make wheel-4 --again 7 -o out")
+  with_tool(() => expect_refusal("{command} --record class.txt", 2, "class.txt: no such file"))
 }
 
 test "make takes what's left, and adds its set after all the earlier text" with scenarios {
@@ -169,6 +170,54 @@ test "a record may be kept with the pages, but not as one of them or among their
     for name in ["out/key-7.svg", "out/.magic-drafts"] {
       write_file(name, tuesday_club)
       expect_refusal("{make} {name}", 2, "could remove {name}")
+    }
+  })
+}
+
+test "--again saves the same pages, whatever was recorded since" with scenarios {
+  figure = each("wheel-4", "hooks.txt --paper letter --per-page 2", "triangle-4 --numbers -4..4")
+  make = "make {figure} --record class.txt"
+  with_tool(() => {
+    write_file(
+      "hooks.txt",
+      "around A B C D E F radius 4\ncircle o at 0 0\nline A o B\nline C o D\nline E o F",
+    )
+    write_file("class.txt", tuesday_club)
+    expect run_command("{make} -n 2 --seed 9 --level hard -o out").exit_code == 0
+    expect run_command("make triangle-4 --numbers -4..4 --record class.txt -o later").exit_code == 0
+    before = read_file("class.txt")
+    expect run_command("{make} --again 9 -o copy")
+      == CommandResult { stdout: "Saved set 9 in copy: 2 puzzles on 1 page, with keys\n" }
+    for name in ["puzzles-1.svg", "key-1.svg"] {
+      expect read_file("out/{name}") is some(svg) and read_file("copy/{name}") == svg
+    }
+
+    expect read_file("class.txt") == before
+  })
+}
+
+test "--again prints a puzzle of my own, but not one with two completions" with scenarios {
+  fair = "set 1 easy\npuzzle rim1=2* rim2=3* rim3=5 rim4=4 hub=1*\n"
+  again = "make wheel-4 --record own.txt --again 1 -o out"
+  with_tool(() => {
+    write_file("own.txt", "{fair}puzzle rim1=1* rim2=2* rim3=5 rim4=4 hub=3\n")
+    expect_refusal(again, 2, "own.txt: row 3: ")
+    write_file("own.txt", fair.replace("easy", "hard"))
+    expect run_command(again).exit_code == 0
+    expect read_file("out/puzzles-1.svg")?.contains(">Set 1 · hard · page 1 of 1<") == true
+  })
+}
+
+test "--again needs a record with that set in it, and no option that chooses puzzles"
+    with scenarios {
+  again = "make wheel-4 -o out --record class.txt --again"
+  with_tool(() => {
+    write_file("class.txt", "set 5 easy\n{tuesday_club}")
+    expect_refusal("make wheel-4 -o out --again 7", 2, "--again needs --record")
+    expect_refusal("{again} 5", 2, "set 5 has no puzzles")
+    expect_refusal("{again} 6", 2, "there's no set 6")
+    for option in ["--seed 7", "--count 4", "-n 1", "--total 8", "--level medium"] {
+      expect_refusal("{again} 7 {option}", 2, "--again can't be used with")
     }
   })
 }
