@@ -14,6 +14,9 @@ pub table Level | wrong_guesses: Size {
 // A circle stays filled if it would take more wrong guesses than this to rule out other totals.
 const patience_for_other_totals = 3000
 
+// The solver looks in about this many circles in the time that the search spends one of its effort.
+const looks_per_effort = 20
+
 // The order in which circles are blanked decides how many stay, so the best of several is kept.
 const attempts = 8
 
@@ -69,10 +72,10 @@ pub fn Puzzle.checked(rules: Rules, answer: [Int], is_starting: [Bool], effort: 
 
   if clue_count == clues.size { fail mistake("the puzzle has no blank, so remove a *") }
 
-  // Following up a guess tries each number against each line. The least patience is what
+  // Following up a guess looks for each number in each circle. The least patience is what
   // `blank_if_fair` has, so that a puzzle of ours passes with any effort.
-  var patience: Size =
-    max(effort / rules.numbers.size / rules.lines.size, patience_for_other_totals)
+  guesses = effort * looks_per_effort / (clues.size * clues.size)
+  var patience: Size = max(guesses, patience_for_other_totals)
   if not solver.rules_out_others(rules, answer, clues, none, edit patience) {
     if patience > 0 {
       fail mistake("the starting numbers leave more than one completion")
