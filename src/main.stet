@@ -115,6 +115,8 @@ fn make_again(
   number: Size,
   options: MakeOptions,
 ) {
+  claim Addition.commit never called
+
   earlier = record_file.read(named.path(), named.text())
   (set, level) = earlier.earlier_set(number, subject, options.effort * effort_unit) catch e {
     fail mistake("{named.text()}: {e.message}")
@@ -124,6 +126,11 @@ fn make_again(
 }
 
 fn make_new(subject: Subject, line_marks: List<Mark>?, options: MakeOptions) {
+  // No page is moved into place until the set is in the record.
+  claim before io.Folder.rename(_, _, _, _, _) {
+    options.record is none or Addition.commit returned _
+  }
+
   file = match options.record {
     some(named) => some(record_file.read_to_add(named.path(), named.text()))
     none => none
@@ -217,6 +224,8 @@ fn explain(shortage: TooFew, command: Command) -> Text {
 }
 
 fn list_totals(figure: cli.File, options: TotalsOptions) {
+  claim never uses files except [files.read]
+
   subject = read_subject(figure, options.numbers)
   used = match options.record {
     some(file) => record_file.read(file.path(), file.text()).used(subject)

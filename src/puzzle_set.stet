@@ -6,7 +6,7 @@ import ./rules { Rules, has_answer, is_answer }
 import ./search { Answers }
 import ./symmetry { Symmetry, are_symmetries_of }
 
-spec fn matches_under(move: [Size], a: [Int], b: [Int]) -> Bool {
+pub spec fn matches_under(move: [Size], a: [Int], b: [Int]) -> Bool {
   every circle in 0..move.size { a.get(circle) == b.get(move[circle]) }
 }
 
@@ -18,6 +18,19 @@ spec fn is_used_up(rules: Rules, total: Int, used: Answers) -> Bool {
   every answer: List<Int> {
     if is_answer(rules, answer, total) { used.has(answer) }
   }
+}
+
+pub spec fn is_among(few: Answers, all: Answers) -> Bool {
+  every each: List<Int> {
+    if few.has(each) { all.has(each) }
+  }
+}
+
+proof fn none_is_new(before: Answers, after: Answers) {
+  require is_among(before, after), after.size <= before.size
+  claim is_among(after, before)
+
+  pigeonhole(before.keys(), each => each, after.keys())
 }
 
 pub type PuzzleSet {
@@ -100,6 +113,13 @@ pub fn make(
 
   some_are_used =
     used.any(answer => rules.total_of(answer) is some(total) and request.totals.has(total))
+  prove every answer: List<Int>, total: Int {
+    if used.has(answer) and is_answer(rules, answer, total) and request.totals.has(total) {
+      some_are_used
+    }
+  } by {
+    prove rules.total_of(answer) == total
+  }
 
   // With the symmetries, the plan would always put the small numbers in the same places.
   plan = Plan.new(rules, [])
@@ -109,8 +129,10 @@ pub fn make(
 
   var left = request.effort, turn = search.first_turn, next = 0, size_last_round = 0
   while set.puzzles.size < request.count {
+    invariant is_among(old used, taken)
+    invariant every each in set.puzzles { not (old used).has(each.answer) }
     invariant if set.puzzles.is_empty() {
-      identical(taken, old used)
+      is_among(taken, old used)
         and every total in request.totals { open.has(total) or is_used_up(rules, total, old used) }
     }
 
@@ -125,7 +147,12 @@ pub fn make(
     }
 
     one_more = taken.size + 1
+    spec before = taken
     ending = search.take_turn(plan, open[next], turn, edit rng, edit left, edit taken, one_more)
+    prove if ending is not :satisfied(_) { is_among(taken, before) } by {
+      none_is_new(before, taken)
+    }
+
     if ending is :satisfied(answer) {
       for move in symmetries { taken.add(symmetry.apply(move, answer)) }
       if not set.add(Puzzle.new(rules, answer, open[next], request.level, edit rng)) {

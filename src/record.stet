@@ -2,11 +2,11 @@
 import ./mistake { mistake }
 import ./numbers { Fraction }
 import ./puzzle { Level, Puzzle }
-import ./puzzle_set { PuzzleSet, Request, is_copy }
+import ./puzzle_set { PuzzleSet, Request, is_among, is_copy, matches_under }
 import ./rows
 import ./search { Answers }
 import ./subject { Subject }
-import ./symmetry
+import ./symmetry { Symmetry, is_symmetry }
 
 type Entry { number: Fraction, is_starting: Bool }
 
@@ -89,6 +89,8 @@ pub fn Record.free_number(self, from: Size) -> Size {
 
 // Returns none unless the row fits: it names just the figure's circles, and is an answer.
 fn Row.answer_for(self, subject: Subject) -> List<Int>? {
+  claim if result is some(found) { found.size == subject.rules.numbers.size }
+
   if @entries.size != subject.figure.circles.size { return none }
   var answer = List<Int>()
   for circle in subject.figure.circles {
@@ -101,21 +103,53 @@ fn Row.answer_for(self, subject: Subject) -> List<Int>? {
 
 // The answers of the rows that fit, with all of their turns and reflections.
 pub fn Record.used(self, subject: Subject) -> Answers {
+  claim every row in @rows {
+    if row.answer_for(subject) is some(answer) { has_copies(result, answer, subject.symmetries) }
+  }
+
   var used = Set<List<Int>>()
-  for row in @rows {
-    answer = row.answer_for(subject) else continue
-    for move in subject.symmetries { used.add(symmetry.apply(move, answer)) }
+  for at, row in @rows {
+    invariant every earlier in @rows[..at] {
+      if earlier.answer_for(subject) is some(found) { has_copies(used, found, subject.symmetries) }
+    }
+
+    if row.answer_for(subject) is some(answer) { add_copies(edit used, answer, subject) }
   }
 
   used
 }
 
+spec fn has_copies(used: Answers, answer: [Int], symmetries: [Symmetry]) -> Bool {
+  every other: List<Int> {
+    if other.size == answer.size and is_copy(other, answer, symmetries) { used.has(other) }
+  }
+}
+
+fn add_copies(edit used: Answers, answer: [Int], subject: Subject) {
+  require answer.size == subject.rules.numbers.size
+  claim is_among(old used, used) and has_copies(used, answer, subject.symmetries)
+
+  for at, move in subject.symmetries {
+    invariant is_among(old used, used) and has_copies(used, answer, subject.symmetries[..at])
+
+    moved = symmetry.apply(move, answer)
+    prove is_symmetry(move, subject.rules.lines, answer.size) and moved.size == answer.size
+    prove every other: List<Int> {
+      if other.size == answer.size and matches_under(move, other, answer) { other == moved }
+    }
+
+    used.add(moved)
+  }
+}
+
 // How many different answers are used. Each is known by the least of its turns and reflections.
 pub fn Record.used_count(self, subject: Subject) -> Int {
-  answers = @rows.filter_map(row => row.answer_for(subject))
-  Set.of(
-    answers.filter_map(answer => subject.symmetries.map(move => symmetry.apply(move, answer)).min())
-  ).size
+  least = @rows.filter_map(row => {
+    answer = try row.answer_for(subject)
+    subject.symmetries.map(move => symmetry.apply(move, answer)).min()
+  })
+
+  Set.of(least).size
 }
 
 pub fn Record.new_set(self, subject: Subject, request: Request) -> PuzzleSet {

@@ -52,6 +52,7 @@ fn run(
   claim only_gains_answers(met, old met, plan.rules, total)
   claim if result is :exhausted { has_every_answer(met, plan, total) }
   claim if result is not :satisfied(_) and (old met).size < enough { met.size < enough }
+  claim if result is :satisfied(last) and (old met).size < enough { not (old met).has(last) }
 
   if not plan.allows(total) { return :exhausted }
   var search = Search {
@@ -91,6 +92,7 @@ pub fn take_turn(
   claim only_gains_answers(met, old met, plan.rules, total)
   claim if result is :exhausted { has_every_answer(met, plan, total) }
   claim if result is not :satisfied(_) and (old met).size < enough { met.size < enough }
+  claim if result is :satisfied(last) and (old met).size < enough { not (old met).has(last) }
 
   var allowance = min(turn, effort)
   effort -= allowance
@@ -110,6 +112,7 @@ fn Search.fill_from(
   claim @is_back_at(old self, depth)
   claim only_gains_answers(met, old met, @plan.rules, @total)
   claim if result is not :satisfied(_) and (old met).size < enough { met.size < enough }
+  claim if result is :satisfied(last) and (old met).size < enough { not (old met).has(last) }
   claim if result is :exhausted {
     every answer: List<Int> {
       if (old self).leads_to(depth, answer) { met.has(answer) }
