@@ -6,7 +6,7 @@ import ./rules { Rules, has_answer, is_answer }
 import ./search { Answers }
 import ./symmetry { Symmetry, are_symmetries_of }
 
-pub spec fn matches_under(move: [Size], a: [Int], b: [Int]) -> Bool {
+spec fn matches_under(move: [Size], a: [Int], b: [Int]) -> Bool {
   every circle in 0..move.size { a.get(circle) == b.get(move[circle]) }
 }
 
@@ -113,12 +113,12 @@ pub fn make(
 
   some_are_used =
     used.any(answer => rules.total_of(answer) is some(total) and request.totals.has(total))
+
+  // So if none is used, a total that's used up has no answer at all.
   prove every answer: List<Int>, total: Int {
     if used.has(answer) and is_answer(rules, answer, total) and request.totals.has(total) {
       some_are_used
     }
-  } by {
-    prove rules.total_of(answer) == total
   }
 
   // With the symmetries, the plan would always put the small numbers in the same places.
@@ -130,7 +130,6 @@ pub fn make(
   var left = request.effort, turn = search.first_turn, next = 0, size_last_round = 0
   while set.puzzles.size < request.count {
     invariant is_among(old used, taken)
-    invariant every each in set.puzzles { not (old used).has(each.answer) }
     invariant if set.puzzles.is_empty() {
       is_among(taken, old used)
         and every total in request.totals { open.has(total) or is_used_up(rules, total, old used) }

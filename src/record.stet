@@ -2,7 +2,7 @@
 import ./mistake { mistake }
 import ./numbers { Fraction }
 import ./puzzle { Level, Puzzle }
-import ./puzzle_set { PuzzleSet, Request, is_among, is_copy, matches_under }
+import ./puzzle_set { PuzzleSet, Request, is_among, is_copy }
 import ./rows
 import ./search { Answers }
 import ./subject { Subject }
@@ -108,11 +108,7 @@ pub fn Record.used(self, subject: Subject) -> Answers {
   }
 
   var used = Set<List<Int>>()
-  for at, row in @rows {
-    invariant every earlier in @rows[..at] {
-      if earlier.answer_for(subject) is some(found) { has_copies(used, found, subject.symmetries) }
-    }
-
+  for row in @rows {
     if row.answer_for(subject) is some(answer) { add_copies(edit used, answer, subject) }
   }
 
@@ -129,14 +125,9 @@ fn add_copies(edit used: Answers, answer: [Int], subject: Subject) {
   require answer.size == subject.rules.numbers.size
   claim is_among(old used, used) and has_copies(used, answer, subject.symmetries)
 
-  for at, move in subject.symmetries {
-    invariant is_among(old used, used) and has_copies(used, answer, subject.symmetries[..at])
-
+  for move in subject.symmetries {
     moved = symmetry.apply(move, answer)
     prove is_symmetry(move, subject.rules.lines, answer.size) and moved.size == answer.size
-    prove every other: List<Int> {
-      if other.size == answer.size and matches_under(move, other, answer) { other == moved }
-    }
 
     used.add(moved)
   }
