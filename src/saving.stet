@@ -29,7 +29,10 @@ pub fn is_in_the_way(file: Path, path: Path, page_count: Size) -> Bool {
     for index in 0..page_count { names.push(page_name(side, index, page_count)) }
   }
 
-  io.is_within(file, path) and names.any(name => io.is_within(file, "{path}/{name}"))
+  // A link that leads out of the folder is denied, and can't lead to a file that's in it.
+  io.is_within(file, path) and names.any(name => {
+    io.is_within(file, "{path}/{name}") catch io.Error { reason: :denied, .. } { false }
+  })
 }
 
 // `addition` has the set's rows, if it's to go in a record.

@@ -42,3 +42,9 @@ diff -r again most
 sed 's/\*//g; s/ tip2=/* tip2=/' star.txt > own.txt
 refused 2 'row 2: .*--effort' make star-16 --record own.txt --again 1 --effort 1 -o own
 test ! -e own
+
+# An old page that's a link to somewhere else is replaced, even with the record beside it.
+ln -sf ../before.txt star/key-1.svg
+"$PROGRAM" make star-6 --record star/class.txt -o star --replace 2> err
+test ! -L star/key-1.svg
+cmp before.txt class.txt
