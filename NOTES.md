@@ -69,8 +69,8 @@
   removes all such pages. Other files are left alone.
 - New pages wait in the subfolder .magic-drafts, so the disk needs room for both sets. A run that's
   killed may leave that subfolder, and the next one that writes pages there removes it.
-- A run that made the `--out` folder removes it again if it can't write its pages. Any folders that
-  it made above that one stay, since the program may change nothing outside `--out`.
+- A run that made the `--out` folder removes it again if it doesn't save its pages. Any folders that
+  it made above that one stay, since the program may remove nothing outside `--out`.
 - A comment at the end of a row needs a space after its `#`, so that a title can have `#2` in it.
 - A circle that's only on rings needs a place of its own.
 - A ready-made name wins over a file of that name, which can be given as `./star-6`.

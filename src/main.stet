@@ -62,10 +62,13 @@ MakeOptions is cli.Cli {
   count as "-n --count",
   total as "--total NUMBER",
   level as "--level",
-  paper as "--paper"
+  paper as "--paper",
+  record as "--record FILE"
 }
 
-TotalsOptions is cli.Cli { numbers as "--numbers LIST", total as "--total NUMBER" }
+TotalsOptions is cli.Cli {
+  numbers as "--numbers LIST", total as "--total NUMBER", record as "--record FILE"
+}
 
 fn read_description(figure: cli.File) -> Description {
   text = presets.describe(figure.text())
