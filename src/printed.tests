@@ -205,7 +205,13 @@ test "a figure of any shape is printed fairly, or refused with a reason" (seed: 
   numbers = run_of(one, count)
   scenarios.run(main.main, autostart: false, () => {
     write_file("figure", text)
-    ran = run_command("make figure -n 2 --level hard --per-page 2 -o out")
+    make = "make figure -n 2 --level hard -o out --per-page"
+    var per_page = 2, ran = run_command("{make} 2")
+    if ran.stderr.contains("too small to read, so lower --per-page") {
+      expect ran.exit_code == 2
+      (per_page, ran) = (1, run_command("{make} 1"))
+    }
+
     answers = all_answers(Rules { lines, numbers })
     if ran.stderr.contains(" runs through ") {
       expect ran.exit_code == 2
@@ -216,7 +222,7 @@ test "a figure of any shape is printed fairly, or refused with a reason" (seed: 
       expect ran.exit_code == 1 and 1 <= answers.size <= 12
     } else {
       expect ran.exit_code == 0
-      expect expect_fair_pages(numbers, 2, 2)[0].lines == lines.map(line => line.sorted())
+      expect expect_fair_pages(numbers, 2, per_page)[0].lines == lines.map(line => line.sorted())
     }
   })
 }
