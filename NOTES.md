@@ -1,8 +1,9 @@
 # Notes
 
 ## Open questions
-- May a `set` row have a level of your own, as in `set 7 tricky`? We take "printed unchecked" to mean
-  that the puzzles aren't measured against it, and refuse any word but easy, medium or hard.
+- When `--blank` leaves too few puzzles of your level, would you take harder ones instead? We keep to
+  the level and exit with 1. So a triangle with all three corners blank can't be `easy`, since no side
+  can then be done by subtraction.
 
 ## Rules that must always hold
 1. Every number that I supply is used exactly once: it's either filled in or in the bank.
@@ -20,6 +21,7 @@
 12. Every puzzle that's saved with a record is in that record, however the run ends.
 13. A record only ever gains whole sets, at its end. Runs at the same time share no answer and lose
     no row.
+14. A circle that I name with `--blank` never has a starting number.
 
 ## Other rules that a user would notice
 - One completion means one among all totals, and not just with the total that's printed.
@@ -76,6 +78,7 @@
 - A ready-made name wins over a file of that name, which can be given as `./star-6`.
 - A `puzzle` row that names no circle, or has a number that can't be read, is refused, whichever
   figure it's for. A name may have `=` in it, since the number follows the last one.
+- A `set` row's level is easy, medium or hard, and any other word is refused.
 - A set's number is any that `--seed` takes, and `set 07` repeats `set 7`.
 - `make` says "answers left" only if a used answer has one of the totals that it tried. Otherwise, or
   if the search gave up, it says what it would without a record.
@@ -84,3 +87,9 @@
 - A record that's one of the `--out` folder's pages, or is in its .magic-drafts, is refused with 2,
   since saving pages could remove it.
 - `--again` has all of `--effort` for each row. Any effort will do for a row that `make` wrote.
+- With `--blank`, an answer is judged with all the other circles filled in. It's passed over if that
+  puzzle is too hard for the level, or isn't shown to have one completion. Each of its turns and
+  reflections is judged for itself. That work counts toward the `--effort` for the next answer.
+- A shortage is blamed on `--blank` only if an answer was passed over.
+- A `--blank` that no numbers could suit exits with 1, like any other shortage, but with no search.
+- `--blank` has no comments, so a `#` by itself is a name that the figure doesn't have.
