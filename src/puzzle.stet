@@ -37,13 +37,61 @@ pub type Puzzle {
   // There's a starting number, and a blank.
   claim 1 <= @clues.count(clue => clue is not none) < @clues.size
 
-pub fn Puzzle.new(rules: Rules, answer: [Int], total: Int, level: Level, edit rng: Rng) -> Puzzle {
+pub spec fn leaves_blank(clues: [Int?], circles: [Size]) -> Bool {
+  every circle, clue in clues {
+    if circles.has(circle) { clue is none }
+  }
+}
+
+// Whether these circles can be blank in a puzzle of this level, with all the others filled in.
+// Finding that out spends some of the `effort`.
+pub fn can_leave_blank(
+  rules: Rules,
+  answer: [Int],
+  total: Int,
+  level: Level,
+  blank: [Size],
+  edit effort: Int,
+) -> Bool {
+  require answer.size == rules.numbers.size
+  claim if blank.is_empty() { result and effort == old effort }
+  claim if result {
+    has_no_other_completion(rules, all_but(blank, answer), answer)
+  }
+
+  claim if result { all_but(blank, answer).count(clue => clue is not none) >= 1 }
+
+  if blank.is_empty() { return true }
+  clues = all_but(blank, answer)
+  clues.any(clue => clue is not none) and is_fair(rules, answer, total, clues, level, edit effort)
+}
+
+fn all_but(blank: [Size], answer: [Int]) -> List<Int?> {
+  List.filled_by(answer.size, circle => if blank.has(circle) { none } else { some(answer[circle]) })
+}
+
+// The answer has to be one that `can_leave_blank` has passed.
+pub fn Puzzle.new(
+  rules: Rules,
+  answer: [Int],
+  total: Int,
+  level: Level,
+  edit rng: Rng,
+  blank: [Size] = [],
+) -> Puzzle {
   require rules.accepts(answer, total)
   claim result.rules == rules and result.answer == answer and result.total == total
+  claim leaves_blank(result.clues, blank)
 
-  var best = Puzzle.attempt(rules, answer, total, level, edit rng)
+  var uncounted = 0
+  if not can_leave_blank(rules, answer, total, level, blank, edit uncounted) {
+    panic("the answer makes no fair puzzle with these blanks")
+  }
+
+  fullest = all_but(blank, answer)
+  var best = Puzzle.attempt(rules, answer, total, fullest, level, edit rng)
   for _ in 1..attempts {
-    other = Puzzle.attempt(rules, answer, total, level, edit rng)
+    other = Puzzle.attempt(rules, answer, total, fullest, level, edit rng)
     if other.clue_count() < best.clue_count() { best = other }
   }
 
@@ -89,37 +137,88 @@ pub fn Puzzle.checked(rules: Rules, answer: [Int], is_starting: [Bool], effort: 
   Puzzle { rules, total, answer, clues }
 }
 
-// Blanks the circles in a random order. The first can always go, since one number is left for it.
-fn Puzzle.attempt(rules: Rules, answer: [Int], total: Int, level: Level, edit rng: Rng) -> Puzzle {
-  proved require is_answer(rules, answer, total)
+// Blanks more circles, in a random order.
+fn Puzzle.attempt(
+  rules: Rules,
+  answer: [Int],
+  total: Int,
+  fullest: [Int?],
+  level: Level,
+  edit rng: Rng,
+) -> Puzzle {
+  proved require is_answer(rules, answer, total) and completes(answer, fullest)
+  proved require has_no_other_completion(rules, fullest, answer)
+  proved require fullest.count(clue => clue is not none) >= 1
   claim result.rules == rules and result.answer == answer and result.total == total
+  claim keeps_blanks(result.clues, fullest)
 
   var order: List<Size> = List.filled_by(answer.size, circle => circle)
   rng.shuffle(edit order)
-  var clues = answer.map(number => some(number))
-  prove clues.count(clue => clue is not none) == clues.size
-  clues[order[0]] = none
-  prove every other: List<Int>, sum: Int {
-    if is_answer(rules, other, sum) and completes(other, clues) { other == answer }
-  } by {
-    prove answer.has(other[order[0]])
+  var clues = copy fullest
+  if not clues.has(none) {
+    // The first can always go, since one number is left for it.
+    prove clues.count(clue => clue is not none) == clues.size
+    clues[order[0]] = none
+    prove every other: List<Int>, sum: Int {
+      if is_answer(rules, other, sum) and completes(other, clues) { other == answer }
+    } by {
+      prove answer.has(other[order[0]])
+    }
   }
 
   var puzzle = Puzzle { rules, total, answer, clues }
-  for circle in order[1..] { puzzle.blank_if_fair(circle, level) }
+  for circle in order { puzzle.blank_if_fair(circle, level) }
   puzzle
+}
+
+spec fn keeps_blanks(clues: [Int?], before: [Int?]) -> Bool {
+  clues.size == before.size and every circle, clue in before {
+    if clue is none { clues[circle] is none }
+  }
 }
 
 fn Puzzle.blank_if_fair(edit self, circle: Size, level: Level) {
   claim @rules == old @rules and @answer == old @answer and @total == old @total
+  claim keeps_blanks(@clues, old @clues)
 
-  if @clue_count() == 1 { return }
+  if @clues[circle] is none or @clue_count() == 1 { return }
   var fewer = @clues
   fewer[circle] = none
-  var patience: Size = level.wrong_guesses * fewer.size
-  if not solver.rules_out_others(@rules, @answer, fewer, @total, edit patience) { return }
-  patience = patience_for_other_totals
-  if solver.rules_out_others(@rules, @answer, fewer, none, edit patience) { @clues = fewer }
+  var uncounted = 0  // The effort only limits the search for answers.
+  if is_fair(@rules, @answer, @total, fewer, level, edit uncounted) { @clues = fewer }
+}
+
+// Whether a pupil of this level can find the answer, and no total has another completion. The work
+// is taken off `effort`, but isn't cut short by it.
+fn is_fair(
+  rules: Rules,
+  answer: [Int],
+  total: Int,
+  clues: [Int?],
+  level: Level,
+  edit effort: Int,
+) -> Bool {
+  claim if result { has_no_other_completion(rules, clues, answer) }
+
+  is_settled(rules, answer, clues, total, level.wrong_guesses * clues.size, edit effort)
+    and is_settled(rules, answer, clues, none, patience_for_other_totals, edit effort)
+}
+
+fn is_settled(
+  rules: Rules,
+  answer: [Int],
+  clues: [Int?],
+  told: Int?,
+  wrong_guesses: Size,
+  edit effort: Int,
+) -> Bool {
+  claim if result and told is none { has_no_other_completion(rules, clues, answer) }
+
+  var patience = wrong_guesses
+  has_no_other = solver.rules_out_others(rules, answer, clues, told, edit patience)
+  guesses = clues.count(clue => clue is none) + wrong_guesses - patience
+  effort -= guesses * clues.size * clues.size / looks_per_effort
+  has_no_other
 }
 
 pub fn Puzzle.clue_count(self) -> Int { @clues.count(clue => clue is not none) }

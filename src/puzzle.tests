@@ -1,4 +1,4 @@
-import ./brute_force { all_answers, random_rules, total_of }
+import ./brute_force { all_answers, all_completions, random_rules, total_of }
 import ./samples { rules_of }
 
 const star_answer: List<Int> = [2, 10, 8, 5, 11, 6, 9, 7, 4, 3, 12, 1]
@@ -61,7 +61,43 @@ test "chosen starting numbers are accepted just if they leave a blank, and one c
 
 test "a puzzle of ours passes the check with the least effort" (seed: u8) {
   var rng = random.new(seed)
-  made = Puzzle.attempt(rules_of("star-6"), star_answer, 26, :hard, edit rng)
+  made =
+    Puzzle.attempt(rules_of("star-6"), star_answer, 26, all_but([], star_answer), :hard, edit rng)
   expect Puzzle.checked(made.rules, star_answer, made.clues.map(clue => clue is not none), 1)
     == made
+}
+
+test "chosen circles stay blank, and are refused just if they make the puzzle unfair" (
+  seed: Int,
+  level: Level,
+) {
+  rules = random_rules(seed)
+  answers = all_answers(rules)
+  var rng = random.new(seed), effort = 0
+  answer = rng.choice(answers) else return
+  total = total_of(rules, answer)
+  circles: List<Size> = List.filled_by(answer.size, circle => circle)
+  blank = rng.sample(circles, 1 + rng.below(answer.size))
+  var fullest = answer.map(number => some(number))
+  for circle in blank { fullest[circle] = none }
+
+  if not can_leave_blank(rules, answer, total, level, blank, edit effort) {
+    // This many blanks can't take more wrong guesses than the level allows.
+    is_within_level = blank.size <= match level {
+      :easy => 1
+      :medium => 2
+      :hard => 4
+    }
+
+    expect blank.size == answer.size
+      or all_completions(rules, fullest).size > 1
+      or not is_within_level
+    return
+  }
+
+  made = Puzzle.new(rules, answer, total, level, edit rng, blank)
+  expect blank.all(circle => made.clues[circle] is none and made.bank().has(answer[circle]))
+  expect all_completions(rules, made.clues) == [answer]
+  expect Puzzle.checked(rules, answer, made.clues.map(clue => clue is not none), 1) == made
+  if level is :easy { expect yields_to_subtraction(made) }
 }

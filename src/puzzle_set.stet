@@ -1,7 +1,7 @@
 // Gathers puzzles whose answers are all different, however they're turned or reflected.
 import random
 import ./plan { Plan }
-import ./puzzle { Level, Puzzle }
+import ./puzzle { Level, Puzzle, leaves_blank }
 import ./rules { Rules, has_answer, is_answer }
 import ./search { Answers }
 import ./symmetry { Symmetry, are_symmetries_of }
@@ -82,11 +82,24 @@ fn is_moved_by(move: [Size], a: [Int], b: [Int]) -> Bool {
   true
 }
 
-// `effort` is how long to look for each new answer.
-pub data Request { totals: List<Int>, count: Size, level: Level, seed: Int, effort: Int }
+// `effort` is how long to look for each new answer. No puzzle starts with a `blank` circle filled.
+pub data Request {
+  totals: List<Int>,
+  count: Size,
+  level: Level,
+  seed: Int,
+  effort: Int,
+  blank: List<Size> = [],
+}
 
-// If it's certain, there are no more different answers than were found, besides any that are used.
-pub data TooFew { found: Size, is_certain: Bool, some_are_used: Bool }
+// An answer's turns and reflections put other numbers in the blanks, so each is judged for itself.
+fn Request.suits(self, rules: Rules, answer: [Int], total: Int, edit effort: Int) -> Bool {
+  puzzle.can_leave_blank(rules, answer, total, @level, @blank, edit effort)
+}
+
+// If it's certain, there are no more different answers than were found, besides any that are used,
+// and any that were passed over since they make no fair puzzle with the request's blanks.
+pub data TooFew { found: Size, is_certain: Bool, some_are_used: Bool, some_are_unfair: Bool }
 
 // The totals take turns, so that a set has as many of them as it can. `used` has the answers to
 // leave out, with all of their turns and reflections.
@@ -103,11 +116,21 @@ pub fn make(
     every each in result.puzzles { not (old used).has(each.answer) }
   }
 
-  claim if fails TooFew { found: 0, is_certain: true, some_are_used: false } {
+  claim if succeeds {
+    every each in result.puzzles { leaves_blank(each.clues, request.blank) }
+  }
+
+  claim if fails TooFew { some_are_unfair: true, .. } { not request.blank.is_empty() }
+  claim if fails TooFew {
+    found: 0,
+    is_certain: true,
+    some_are_used: false,
+    some_are_unfair: false,
+  } {
     every total in request.totals { not has_answer(rules, total) }
   }
 
-  claim if fails TooFew { found: 0, is_certain: true, .. } {
+  claim if fails TooFew { found: 0, is_certain: true, some_are_unfair: false, .. } {
     every total in request.totals { is_used_up(rules, total, old used) }
   }
 
@@ -128,15 +151,21 @@ pub fn make(
   rng.shuffle(edit open)
 
   var left = request.effort, turn = search.first_turn, next = 0, size_last_round = 0
+  var some_are_unfair = false
   while set.puzzles.size < request.count {
     invariant is_among(old used, taken)
-    invariant if set.puzzles.is_empty() {
+    invariant if set.puzzles.is_empty() and not some_are_unfair {
       is_among(taken, old used)
         and every total in request.totals { open.has(total) or is_used_up(rules, total, old used) }
     }
 
     if open.is_empty() or left <= 0 {
-      fail TooFew { found: set.puzzles.size, is_certain: open.is_empty(), some_are_used }
+      fail TooFew {
+        found: set.puzzles.size,
+        is_certain: open.is_empty(),
+        some_are_used,
+        some_are_unfair,
+      }
     }
 
     if next >= open.size {
@@ -145,23 +174,37 @@ pub fn make(
       next = 0
     }
 
-    one_more = taken.size + 1
+    (total, one_more) = (open[next], taken.size + 1)
     spec before = taken
-    ending = search.take_turn(plan, open[next], turn, edit rng, edit left, edit taken, one_more)
+    ending = search.take_turn(
+      plan,
+      total,
+      turn,
+      edit rng,
+      edit left,
+      edit taken,
+      one_more,
+      (answer, edit effort) => {
+        is_fair = request.suits(rules, answer, total, edit effort)
+        if not is_fair { some_are_unfair = true }
+        is_fair
+      },
+    )
+
     prove if ending is not :satisfied(_) { is_among(taken, before) } by {
       none_is_new(before, taken)
     }
 
     if ending is :satisfied(answer) {
       for move in symmetries { taken.add(symmetry.apply(move, answer)) }
-      if not set.add(Puzzle.new(rules, answer, open[next], request.level, edit rng)) {
+      if not set.add(Puzzle.new(rules, answer, total, request.level, edit rng, request.blank)) {
         panic("the search found a copy of an answer that's taken")
       }
 
       left = request.effort
     }
 
-    if ending is :exhausted { _ = open.remove(next) } else { next += 1 }
+    if ending is :exhausted | :sifted { _ = open.remove(next) } else { next += 1 }
   }
 
   set

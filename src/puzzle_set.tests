@@ -1,3 +1,4 @@
+import ./brute_force { all_answers, all_completions, total_of }
 import ./samples { figure_of, rules_of }
 import ./totals
 
@@ -7,14 +8,17 @@ fn set_of(
   seed: Int = 1,
   effort: Int = 100_000_000,
   used: Answers = Set(),
+  level: Level = :easy,
+  blank: [Size] = [],
 ) -> PuzzleSet {
   rules = rules_of(name)
   request = Request {
     totals: totals.candidates(Plan.new(rules, [])),
     count,
-    level: :easy,
+    level,
     seed,
     effort,
+    blank,
   }
 
   make(rules, symmetry.find_all(figure_of(name)), request, used)
@@ -40,6 +44,7 @@ test "a set can have every different answer, and no more" (seed: u8) {
     found: 12,
     is_certain: true,
     some_are_used: false,
+    some_are_unfair: false,
   }
 
   triangles = set_of("triangle-3", 4, seed).puzzles
@@ -48,6 +53,7 @@ test "a set can have every different answer, and no more" (seed: u8) {
     found: 4,
     is_certain: true,
     some_are_used: false,
+    some_are_unfair: false,
   }
 }
 
@@ -62,11 +68,18 @@ test "a set spreads over the totals" {
 }
 
 test "a search that gives up doesn't say that there are no answers" {
-  expect set_of("star-5", 1) fails TooFew { found: 0, is_certain: true, some_are_used: false }
+  expect set_of("star-5", 1) fails TooFew {
+    found: 0,
+    is_certain: true,
+    some_are_used: false,
+    some_are_unfair: false,
+  }
+
   expect set_of("star-6", 1, effort: 5) fails TooFew {
     found: 0,
     is_certain: false,
     some_are_used: false,
+    some_are_unfair: false,
   }
 }
 
@@ -94,4 +107,42 @@ test "sets in a row can have every different answer, and none twice" (seed: u8) 
   }
 
   expect seen.size == 12
+}
+
+test "with blanks, a set can have every answer that's fair in some position, and no more" {
+  (name, edge) = each(("wheel-6", [0, 1, 2, 3, 4, 5]), ("triangle-3", [0, 3, 1, 4, 2, 5]))
+  rules = rules_of(name)
+  circles: List<Size> = List.filled_by(rules.numbers.size, circle => circle)
+  (answers, around) = (all_answers(rules), edge.map(circle => Size(circle)))
+
+  for choice in 0..1 << circles.size {
+    blank = circles.filter(circle => ((choice >> circle) & 1) == 1)
+    fair = answers.filter(answer => {
+      answers.count(other => circles.all(at => blank.has(at) or other[at] == answer[at])) == 1
+    })
+
+    // A necklace doesn't tell a triangle's corners from its sides, but the total does.
+    expected = Set.of(fair.map(answer => (total_of(rules, answer), necklace(answer, around))))
+    puzzles = set_of(name, expected.size, choice, level: :hard, blank: blank).puzzles
+    expect Set.of(puzzles.map(each => (each.total, necklace(each.answer, around)))) == expected
+    expect puzzles.all(each => blank.all(circle => each.clues[circle] is none))
+    expect puzzles.all(each => all_completions(rules, each.clues) == [each.answer])
+
+    found = set_of(name, 99, choice, level: :hard, blank: blank).puzzles.size catch TooFew(e) {
+      expect e.is_certain
+      e.found
+    }
+
+    expect found == expected.size
+  }
+}
+
+test "passing over unfair answers uses up the effort" {
+  // These two circles are on just the same line, so their numbers could always be swapped.
+  expect set_of("triangle-8", 1, effort: 1_000_000, blank: [3, 4]) fails TooFew {
+    found: 0,
+    is_certain: false,
+    some_are_used: false,
+    some_are_unfair: true,
+  }
 }

@@ -9,9 +9,9 @@ import ./plan {
 }
 import ./rules { Rules, is_answer }
 
-// Only `exhausted` means that the search has met every answer. `satisfied` has the last that it
-// met.
-pub type Ending = exhausted | satisfied(List<Int>) | out_of_effort
+// Only `exhausted` means that the search has met every answer. `sifted` means that it got to the
+// end, but passed some over as unwanted. `satisfied` has the last that it met.
+pub type Ending = exhausted | sifted | satisfied(List<Int>) | out_of_effort
 
 pub type Answers = Set<List<Int>>
 
@@ -40,7 +40,8 @@ pub spec fn has_every_answer(met: Answers, plan: Plan, total: Int) -> Bool {
 }
 
 // Adds each answer to `met`, until that has `enough`. The search spends `effort`, about one for
-// each test of an equation, so it ends the same way on every machine.
+// each test of an equation, so it ends the same way on every machine. `is_wanted` judges each
+// answer that's new, and spends effort for its own work.
 fn run(
   plan: Plan,
   total: Int,
@@ -48,6 +49,7 @@ fn run(
   edit effort: Int,
   edit met: Answers,
   enough: Int,
+  is_wanted: fn([Int], edit Int) -> Bool,
 ) -> Ending {
   claim only_gains_answers(met, old met, plan.rules, total)
   claim if result is :exhausted { has_every_answer(met, plan, total) }
@@ -71,7 +73,7 @@ fn run(
     starts_on_course(search, answer)
   }
 
-  search.fill_from(0, edit rng, edit effort, edit met, enough)
+  search.fill_from(0, edit rng, edit effort, edit met, enough, is_wanted)
 }
 
 // A search that starts badly can take very long, so callers run many with growing limits.
@@ -88,6 +90,7 @@ pub fn take_turn(
   edit effort: Int,
   edit met: Answers,
   enough: Int,
+  is_wanted: fn([Int], edit Int) -> Bool,
 ) -> Ending {
   claim only_gains_answers(met, old met, plan.rules, total)
   claim if result is :exhausted { has_every_answer(met, plan, total) }
@@ -96,7 +99,7 @@ pub fn take_turn(
 
   var allowance = min(turn, effort)
   effort -= allowance
-  ending = run(plan, total, edit rng, edit allowance, edit met, enough)
+  ending = run(plan, total, edit rng, edit allowance, edit met, enough, is_wanted)
   effort += allowance
   ending
 }
@@ -108,6 +111,7 @@ fn Search.fill_from(
   edit effort: Int,
   edit met: Answers,
   enough: Int,
+  is_wanted: fn([Int], edit Int) -> Bool,
 ) -> Ending {
   claim @is_back_at(old self, depth)
   claim only_gains_answers(met, old met, @plan.rules, @total)
@@ -122,7 +126,11 @@ fn Search.fill_from(
   plan = @plan
   step = plan.steps.get(depth) else {
     if not plan.rules.accepts(@arrangement, @total) { panic("the search found a wrong answer") }
-    met.add(@arrangement)
+    if not met.has(@arrangement) {
+      if not is_wanted(@arrangement, edit effort) { return :sifted }
+      met.add(@arrangement)
+    }
+
     prove every answer: List<Int> {
       if @leads_to(depth, answer) { met.has(answer) }
     } by {
@@ -150,12 +158,14 @@ fn Search.fill_from(
   // Starting at a random number makes each search meet different answers first.
   count = end - first
   start = if count > 1 { rng.below(count) } else { 0 }
+  var has_passed_over = false
   for tried in 0..count {
     invariant @is_back_at(entry, depth) and only_gains_answers(met, old met, plan.rules, @total)
     invariant if (old met).size < enough { met.size < enough }
     invariant every answer: List<Int> {
       every k in first..end {
-        if entry.leads_to(depth, answer)
+        if not has_passed_over
+            and entry.leads_to(depth, answer)
             and answer.get(step.circle) == entry.unused.get(k)
             and tries_before(k - first, start, count) < tried {
           met.has(answer)
@@ -181,14 +191,18 @@ fn Search.fill_from(
       stays_on_course(entry, self, depth, at, answer)
     }
 
-    ending = @fill_from(depth + 1, edit rng, edit effort, edit met, enough)
+    ending = @fill_from(depth + 1, edit rng, edit effort, edit met, enough, is_wanted)
     subtract(edit @lacking, step.checks, -number)
     @unused.insert(at, number)
     prove @lacking == entry.lacking and @unused == entry.unused
-    if ending is not :exhausted { return ending }
+    match ending {
+      :exhausted => {}
+      :sifted => has_passed_over = true
+      :satisfied(_) | :out_of_effort => return ending
+    }
   }
 
-  :exhausted
+  if has_passed_over { :sifted } else { :exhausted }
 }
 
 fn Search.divides_evenly(self, step: Step, number: Int) -> Bool {
