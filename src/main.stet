@@ -2,6 +2,7 @@ import cli
 import io
 import system
 import ./description { Description }
+import ./kept_blank
 import ./lettering { Lettering }
 import ./marks { Mark }
 import ./mistake { Mistake, mistake }
@@ -19,6 +20,8 @@ import ./totals
 // What the search spends for each point of --effort, which is about a second's work.
 const effort_unit = 50_000_000
 
+const default_level = Level.medium
+
 // Makes equal-sum puzzles on stars, wheels and any other figure of circles and lines. FIGURE is a
 // file that describes one, or a ready-made one such as star-6, wheel-8 or triangle-4.
 type Command =
@@ -32,6 +35,7 @@ data MakeOptions {
   count: Positive?,    // how many puzzles to make (4 by default)
   total: Text?,        // use this line total alone, and not a mix of the possible ones
   level: Level?,       // an easy puzzle needs no guessing (medium by default)
+  blank: List<Text>,   // keep these circles blank in every puzzle, such as hub or "A B C"
   per_page: PerPage?,  // 1, 2, 4 or 6, in place of as many as leave room to write
   paper: Paper = :a4,
   seed: Size?,  // the set's number, which makes the same set again if there's no record
@@ -42,7 +46,14 @@ data MakeOptions {
 }
   where again is none or record is not none, "--again needs --record",
     again is none or (seed is none and count is none and total is none and level is none),
-    "--again can't be used with --seed, --count, --total or --level"
+    "--again can't be used with --seed, --count, --total or --level",
+    again is none or blank.is_empty(), "--again can't be used with --blank",
+    blank.is_empty() or blank.any(names => not names.is_blank()), "--blank needs a circle's name"
+
+// Every --blank counts, since a circle that only an earlier one names mustn't be given away.
+fn MakeOptions.blank_names(self) -> List<Text> {
+  @blank.flat_map(names => names.words().map(name => "{name}"))
+}
 
 data TotalsOptions {
   numbers: Text?,             // the numbers to place, such as 1-12 or "2-8 by 2, 11"
@@ -62,6 +73,7 @@ MakeOptions is cli.Cli {
   count as "-n --count",
   total as "--total NUMBER",
   level as "--level",
+  blank as "--blank NAMES",
   paper as "--paper",
   record as "--record FILE"
 }
@@ -134,6 +146,7 @@ fn make_new(subject: Subject, line_marks: List<Mark>?, options: MakeOptions) {
     options.record is none or Addition.commit returned _
   }
 
+  blank = kept_blank.circles_named(subject.figure, options.blank_names())
   file = match options.record {
     some(named) => some(record_file.read_to_add(named.path(), named.text()))
     none => none
@@ -144,8 +157,9 @@ fn make_new(subject: Subject, line_marks: List<Mark>?, options: MakeOptions) {
     seed: choose_seed(options.seed, earlier),
     totals: subject.totals_to_try(Plan.new(subject.rules, []), options.total),
     count: options.count else 4,
-    level: options.level else :medium,
+    level: options.level else default_level,
     effort: options.effort * effort_unit,
+    blank,
   }
 
   set = earlier.new_set(subject, request)
@@ -214,6 +228,10 @@ fn explain(shortage: TooFew, command: Command) -> Text {
   chosen = if command is :make(_, options) { options.total } else { none }
   scope = if chosen is some(total) { " with a total of {total}" } else { "" }
   answers = shortage.found.with_noun("answer", "answers") + scope
+  if shortage.some_are_unfair and command is :make(_, options) {
+    return blame_blanks(shortage, scope, options.level else default_level)
+  }
+
   match (shortage.is_certain, shortage.found) {
     (true, 0) if shortage.some_are_used =>
       "the figure has no answers left{scope}, so try other numbers or see `magic totals`"
@@ -223,6 +241,18 @@ fn explain(shortage: TooFew, command: Command) -> Text {
     (true, _) =>
       "the figure has only {answers}, not counting turns and reflections, so lower --count"
     (false, _) => "the search gave up after finding {answers}, so try a higher --effort"
+  }
+}
+
+fn blame_blanks(shortage: TooFew, scope: Str, level: Level) -> Text {
+  among = if shortage.some_are_used { " left{scope}" } else { "{scope}" }
+  answers = shortage.found.with_noun("answer", "answers")
+  flaw = "would be too hard for the level or have several completions"
+  advice = if level is :hard { "name fewer circles" } else { "name fewer circles or raise --level" }
+  match (shortage.is_certain, shortage.found) {
+    (true, 0) => "with --blank, every puzzle{among} {flaw}, so {advice}"
+    (true, _) => "with --blank, the figure has only {answers}{among}, as other puzzles {flaw}, so lower --count, or {advice}"
+    (false, _) => "with --blank, the search gave up after finding {answers}{scope}, as the other puzzles that it tried {flaw}, so {advice}, or try a higher --effort"
   }
 }
 

@@ -273,3 +273,23 @@ test "ten weeks of stars repeat no answer, and the record has each puzzle as it 
     }
   })
 }
+
+test "the circles that --blank names are empty in every puzzle, and the pages keep every rule"
+    with scenarios {
+  (figure, names, level) = each(
+    ("triangle-4", "A B C", "medium"),
+    ("triangle-4", "C b1 B A", "hard"),
+    ("wheel-8", "hub", "easy"),
+    ("star-6", "dip3 tip1 dip3", "hard"),
+  )
+  circles = figure_of(figure).circles
+  scenarios.run(main.main, autostart: false, () => {
+    options = "-n 7 --level {level} --per-page 6 -o out"
+    expect run_command("make {figure} --blank '{names}' {options}").exit_code == 0
+    for puzzle in expect_fair_pages(run_of(one, circles.size), 7, 6) {
+      for at, circle in circles {
+        if names.words().has(circle.name) { expect puzzle.spots[at].number is none }
+      }
+    }
+  })
+}

@@ -4,10 +4,10 @@ import server/scenarios {
 }
 import ./main
 
-fn with_tool(scene: fn()) { scenarios.run(main.main, autostart: false, scene) }
+pub fn with_tool(scene: fn()) { scenarios.run(main.main, autostart: false, scene) }
 
 // The command has to fail with these words, and change no file or folder.
-fn expect_refusal(command: Str, exit_code: u8, words: Str) {
+pub fn expect_refusal(command: Str, exit_code: u8, words: Str) {
   before = main_host().edit_disk(disk => (copy disk.files, copy disk.folders))
   ran = run_command(command)
   expect ran.stderr.contains(words) and ran.exit_code == exit_code and ran.stdout == ""

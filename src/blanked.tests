@@ -1,0 +1,74 @@
+// Runs the real main with --blank, on a simulated machine.
+import server/scenarios { CommandResult, read_file, run_command, write_file }
+import ./recorded { expect_refusal, with_tool }
+
+test "make prints its usual line" with scenarios {
+  with_tool(() => {
+    expect run_command("make triangle-4 --blank 'A B C' --seed 1 -o corners")
+      == CommandResult { stdout: "Saved set 1 in corners: 4 puzzles on 1 page, with keys\n" }
+  })
+}
+
+test "the names' order makes no difference, nor a repeat, nor a second --blank" with scenarios {
+  make = "make star-6 --level hard -n 2 --per-page 1 --seed 2"
+  with_tool(() => {
+    expect run_command("{make} --blank 'dip3 tip1 dip3' -o out")
+      == CommandResult { stdout: "Saved set 2 in out: 2 puzzles on 2 pages, with keys\n" }
+    for names in ["' tip1 \t dip3 '", "tip1 --blank dip3"] {
+      expect run_command("{make} --blank {names} -o same --replace").exit_code == 0
+      for name in ["puzzles-1", "puzzles-2", "key-1", "key-2"] {
+        expect read_file("out/{name}.svg") is some(svg) and read_file("same/{name}.svg") == svg
+      }
+    }
+  })
+}
+
+test "the first name that the figure doesn't have is refused, and so is no name" with scenarios {
+  with_tool(() => {
+    expect_refusal("make wheel-8 --blank 'hub z Hub' -o out", 2, "names z, but")
+    expect_refusal("make wheel-8 --blank 'hub # rim1' -o out", 2, "names #, but")
+    expect_refusal("make wheel-8 --blank ' ' --seed 1 -o out", 2, "--blank needs")
+    expect_refusal("make wheel-8 --blank '' -o out", 2, "--blank needs")
+    expect_refusal("totals wheel-8 --blank hub", 2, "--blank")
+  })
+}
+
+test "a record gets its usual rows, and --again prints them without --blank" with scenarios {
+  make = "make wheel-4 --record class.txt"
+  with_tool(() => {
+    write_file("class.txt", "set 7 easy\npuzzle rim1=2* rim2=3* rim3=5 rim4=4 hub=1*\n")
+    expect_refusal("{make} --blank 'hub rim9' -n 2 --seed 8 -o out", 2, "rim9")
+    expect run_command("{make} --blank hub --level easy -n 2 --seed 8 -o out") == CommandResult {
+      stdout: "Saved set 8 in out: 2 puzzles on 1 page, with keys\nclass.txt now has 3 answers for this figure\n",
+    }
+
+    expect_refusal("{make} --again 8 --blank hub -o copy", 2, "--again can't be used with --blank")
+    expect run_command("{make} --again 8 -o copy")
+      == CommandResult { stdout: "Saved set 8 in copy: 2 puzzles on 1 page, with keys\n" }
+    for name in ["puzzles-1.svg", "key-1.svg"] {
+      expect read_file("out/{name}") is some(svg) and read_file("copy/{name}") == svg
+    }
+  })
+}
+
+test "a shortage isn't blamed on blanks that suit every answer" with scenarios {
+  with_tool(() => {
+    expect_refusal(
+      "make wheel-4 --blank hub -n 4 --seed 1 -o out",
+      1,
+      "only 3 answers, not counting",
+    )
+    expect_refusal("make triangle-4 --blank A --total 18 -o out", 1, "there's no answer with a")
+  })
+}
+
+test "a shortage that the blanks cause says so" with scenarios {
+  make = "make triangle-4 -o out --blank"
+  with_tool(() => {
+    expect_refusal(
+      "{make} 'A B C a1 b1 c1'",
+      1,
+      "magic: with --blank, every puzzle would be too hard for the level or have several completions, so name fewer circles or raise --level\n",
+    )
+  })
+}
