@@ -72,3 +72,15 @@ test "a shortage that the blanks cause says so" with scenarios {
     )
   })
 }
+
+test "blanks that no answer could suit are refused with the reason, even on a large figure"
+    with scenarios {
+  with_tool(() => {
+    write_file("class.txt", "# mine\n")
+    make = "make --record class.txt -o out"
+    expect_refusal("{make} triangle-3 --blank 'A B C a1 b1 c1'", 1, "needs a starting number")
+    expect_refusal("{make} triangle-12 --blank 'a7 B a2'", 1, "a2 and a7 are on just the same")
+    expect_refusal("{make} wheel-32 --blank 'rim1 rim17'", 1, "rim1 and rim17 are on just the same")
+    expect_refusal("{make} triangle-12 --blank 'A B C' --level easy", 1, "done by subtraction")
+  })
+}

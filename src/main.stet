@@ -2,7 +2,7 @@ import cli
 import io
 import system
 import ./description { Description }
-import ./kept_blank
+import ./kept_blank { Hopeless }
 import ./lettering { Lettering }
 import ./marks { Mark }
 import ./mistake { Mistake, mistake }
@@ -162,6 +162,7 @@ fn make_new(subject: Subject, line_marks: List<Mark>?, options: MakeOptions) {
     blank,
   }
 
+  kept_blank.refuse_if_hopeless(subject.figure, request.blank, request.level)
   set = earlier.new_set(subject, request)
   addition = file.map(found => Addition {
     file: found,
@@ -301,6 +302,7 @@ fn main() -> u8 {
   run(command) catch e {
     return match e {
       TooFew(shortage) => report(1, explain(shortage, command))
+      Hopeless(found) => report(1, found.message)
       Mistake(found) => report(2, found.message)
       io.Error(failure) => report(3, failure.unquoted())
     }

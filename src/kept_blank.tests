@@ -1,0 +1,22 @@
+import random
+import vectors { vec2 }
+import ./brute_force { all_answers, random_rules, total_of }
+import ./figure { Circle, Line }
+
+test "blanks are called hopeless only if no answer suits them" (seed: Int, level: Level) {
+  rules = random_rules(seed)
+  circles: List<Size> = List.filled_by(rules.numbers.size, circle => circle)
+  drawn = Figure {
+    circles: circles.map(circle => Circle { name: "{circle}", center: vec2(F64(circle), 0.0) }),
+    lines: rules.lines.map(line => Line { circles: line, is_ring: false }),
+  }
+
+  var rng = random.new(seed), effort = 0
+  blank = rng.sample(circles, rng.below(circles.size + 1))
+  refuse_if_hopeless(drawn, blank, level) catch _ {
+    for answer in all_answers(rules) {
+      total = total_of(rules, answer)
+      expect not puzzle.can_leave_blank(rules, answer, total, level, blank, edit effort)
+    }
+  }
+}
