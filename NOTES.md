@@ -90,6 +90,7 @@
 - With `--blank`, an answer is judged with all the other circles filled in. It's passed over if that
   puzzle is too hard for the level, or isn't shown to have one completion. Each of its turns and
   reflections is judged for itself. That work counts toward the `--effort` for the next answer.
-- A shortage is blamed on `--blank` only if an answer was passed over.
+- A shortage is blamed on `--blank` only if an answer was passed over, or the search gave up.
 - A `--blank` that no numbers could suit exits with 1, like any other shortage, but with no search.
+- If `--blank` is given more than once, all of its names count.
 - `--blank` has no comments, so a `#` by itself is a name that the figure doesn't have.

@@ -70,6 +70,11 @@ test "a shortage that the blanks cause says so" with scenarios {
       1,
       "magic: with --blank, every puzzle would be too hard for the level or have several completions, so name fewer circles or raise --level\n",
     )
+
+    hard = "{make} 'A B C a1 b1 c1' --level hard --record class.txt --replace"
+    expect_refusal("{hard} -n 13", 1, "with --blank, the figure has only 12 answers, as other")
+    expect run_command("{hard} -n 11").exit_code == 0
+    expect_refusal("{hard} -n 2", 1, "with --blank, the figure has only 1 answer left, as other")
   })
 }
 

@@ -16,7 +16,7 @@ test "blanks are called hopeless only if no answer suits them" (seed: Int, level
   refuse_if_hopeless(drawn, blank, level) catch _ {
     for answer in all_answers(rules) {
       total = total_of(rules, answer)
-      expect not puzzle.can_leave_blank(rules, answer, total, level, blank, edit effort)
+      expect not puzzle.Demand { level, blank }.suits(rules, answer, total, edit effort)
     }
   }
 }

@@ -146,6 +146,15 @@ fn make_new(subject: Subject, line_marks: List<Mark>?, options: MakeOptions) {
     options.record is none or Addition.commit returned _
   }
 
+  // A circle that's named with --blank never has a starting number.
+  claim before pages.render(_, puzzles, _) {
+    every each in puzzles {
+      every at, circle in subject.figure.circles {
+        if options.blank_names().has(circle.name) { each.clues[at] is none }
+      }
+    }
+  }
+
   blank = kept_blank.circles_named(subject.figure, options.blank_names())
   file = match options.record {
     some(named) => some(record_file.read_to_add(named.path(), named.text()))
@@ -229,7 +238,9 @@ fn explain(shortage: TooFew, command: Command) -> Text {
   chosen = if command is :make(_, options) { options.total } else { none }
   scope = if chosen is some(total) { " with a total of {total}" } else { "" }
   answers = shortage.found.with_noun("answer", "answers") + scope
-  if shortage.some_are_unfair and command is :make(_, options) {
+  if command is :make(_, options)
+      and not options.blank.is_empty()
+      and (shortage.some_are_unfair or not shortage.is_certain) {
     return blame_blanks(shortage, scope, options.level else default_level)
   }
 
@@ -253,7 +264,7 @@ fn blame_blanks(shortage: TooFew, scope: Str, level: Level) -> Text {
   match (shortage.is_certain, shortage.found) {
     (true, 0) => "with --blank, every puzzle{among} {flaw}, so {advice}"
     (true, _) => "with --blank, the figure has only {answers}{among}, as other puzzles {flaw}, so lower --count, or {advice}"
-    (false, _) => "with --blank, the search gave up after finding {answers}{scope}, as the other puzzles that it tried {flaw}, so {advice}, or try a higher --effort"
+    (false, _) => "with --blank, the search gave up after finding {answers}{scope}, so try a higher --effort, or {advice}"
   }
 }
 

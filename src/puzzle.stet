@@ -11,6 +11,9 @@ pub table Level | wrong_guesses: Size {
   hard          | 20
 }
 
+// What's asked of a puzzle. Unless it has some circles to keep blank, any answer will do.
+pub data Demand { level: Level, blank: List<Size> = [] }
+
 // A circle stays filled if it would take more wrong guesses than this to rule out other totals.
 const patience_for_other_totals = 3000
 
@@ -43,55 +46,47 @@ pub spec fn leaves_blank(clues: [Int?], circles: [Size]) -> Bool {
   }
 }
 
-// Whether these circles can be blank in a puzzle of this level, with all the others filled in.
-// Finding that out spends some of the `effort`.
-pub fn can_leave_blank(
-  rules: Rules,
-  answer: [Int],
-  total: Int,
-  level: Level,
-  blank: [Size],
-  edit effort: Int,
-) -> Bool {
+// Whether the answer makes a fair puzzle with just the demanded circles blank. Finding that out
+// spends some of the `effort`.
+pub fn Demand.suits(self, rules: Rules, answer: [Int], total: Int, edit effort: Int) -> Bool {
   require answer.size == rules.numbers.size
-  claim if blank.is_empty() { result and effort == old effort }
+  claim if @blank.is_empty() { result and effort == old effort }
   claim if result {
-    has_no_other_completion(rules, all_but(blank, answer), answer)
+    has_no_other_completion(rules, all_but(@blank, answer), answer)
   }
 
-  claim if result { all_but(blank, answer).count(clue => clue is not none) >= 1 }
+  claim if result { all_but(@blank, answer).count(clue => clue is not none) >= 1 }
 
-  if blank.is_empty() { return true }
-  clues = all_but(blank, answer)
-  clues.any(clue => clue is not none) and is_fair(rules, answer, total, clues, level, edit effort)
+  if @blank.is_empty() { return true }
+  clues = all_but(@blank, answer)
+  clues.any(clue => clue is not none) and is_fair(rules, answer, total, clues, @level, edit effort)
 }
 
 fn all_but(blank: [Size], answer: [Int]) -> List<Int?> {
   List.filled_by(answer.size, circle => if blank.has(circle) { none } else { some(answer[circle]) })
 }
 
-// The answer has to be one that `can_leave_blank` has passed.
+// The answer has to suit the demand.
 pub fn Puzzle.new(
   rules: Rules,
   answer: [Int],
   total: Int,
-  level: Level,
+  demand: Demand,
   edit rng: Rng,
-  blank: [Size] = [],
 ) -> Puzzle {
   require rules.accepts(answer, total)
   claim result.rules == rules and result.answer == answer and result.total == total
-  claim leaves_blank(result.clues, blank)
+  claim leaves_blank(result.clues, demand.blank)
 
   var uncounted = 0
-  if not can_leave_blank(rules, answer, total, level, blank, edit uncounted) {
+  if not demand.suits(rules, answer, total, edit uncounted) {
     panic("the answer makes no fair puzzle with these blanks")
   }
 
-  fullest = all_but(blank, answer)
-  var best = Puzzle.attempt(rules, answer, total, fullest, level, edit rng)
+  fullest = all_but(demand.blank, answer)
+  var best = Puzzle.attempt(rules, answer, total, fullest, demand.level, edit rng)
   for _ in 1..attempts {
-    other = Puzzle.attempt(rules, answer, total, fullest, level, edit rng)
+    other = Puzzle.attempt(rules, answer, total, fullest, demand.level, edit rng)
     if other.clue_count() < best.clue_count() { best = other }
   }
 

@@ -19,7 +19,7 @@ test "a puzzle has one completion among all orders of the numbers" (seed: Int, l
   answers = all_answers(rules)
   var rng = random.new(seed)
   answer = rng.choice(answers) else return
-  puzzle = Puzzle.new(rules, answer, total_of(rules, answer), level, edit rng)
+  puzzle = Puzzle.new(rules, answer, total_of(rules, answer), Demand { level }, edit rng)
 
   completions = answers.filter(other => {
     List.filled_by(other.size, at => (puzzle.clues[at] else other[at])) == other
@@ -33,7 +33,9 @@ test "a puzzle has one completion among all orders of the numbers" (seed: Int, l
 
 test "a harder star starts with fewer numbers" {
   var rng = random.new(1)
-  puzzles = Level.all.map(level => Puzzle.new(rules_of("star-6"), star_answer, 26, level, edit rng))
+  puzzles = Level.all.map(
+    level => Puzzle.new(rules_of("star-6"), star_answer, 26, Demand { level }, edit rng)
+  )
 
   // Subtraction can fill five circles at most, since the fifth completes two lines.
   expect puzzles.map(puzzle => puzzle.clue_count()) == [7, 5, 3]
@@ -81,7 +83,8 @@ test "chosen circles stay blank, and are refused just if they make the puzzle un
   var fullest = answer.map(number => some(number))
   for circle in blank { fullest[circle] = none }
 
-  if not can_leave_blank(rules, answer, total, level, blank, edit effort) {
+  demand = Demand { level, blank }
+  if not demand.suits(rules, answer, total, edit effort) {
     // This many blanks can't take more wrong guesses than the level allows.
     is_within_level = blank.size <= match level {
       :easy => 1
@@ -95,7 +98,7 @@ test "chosen circles stay blank, and are refused just if they make the puzzle un
     return
   }
 
-  made = Puzzle.new(rules, answer, total, level, edit rng, blank)
+  made = Puzzle.new(rules, answer, total, demand, edit rng)
   expect blank.all(circle => made.clues[circle] is none and made.bank().has(answer[circle]))
   expect all_completions(rules, made.clues) == [answer]
   expect Puzzle.checked(rules, answer, made.clues.map(clue => clue is not none), 1) == made

@@ -1,7 +1,7 @@
 // Gathers puzzles whose answers are all different, however they're turned or reflected.
 import random
 import ./plan { Plan }
-import ./puzzle { Level, Puzzle, leaves_blank }
+import ./puzzle { Demand, Level, Puzzle, leaves_blank }
 import ./rules { Rules, has_answer, is_answer }
 import ./search { Answers }
 import ./symmetry { Symmetry, are_symmetries_of }
@@ -92,11 +92,6 @@ pub data Request {
   blank: List<Size> = [],
 }
 
-// An answer's turns and reflections put other numbers in the blanks, so each is judged for itself.
-fn Request.suits(self, rules: Rules, answer: [Int], total: Int, edit effort: Int) -> Bool {
-  puzzle.can_leave_blank(rules, answer, total, @level, @blank, edit effort)
-}
-
 // If it's certain, there are no more different answers than were found, besides any that are used,
 // and any that were passed over since they make no fair puzzle with the request's blanks.
 pub data TooFew { found: Size, is_certain: Bool, some_are_used: Bool, some_are_unfair: Bool }
@@ -146,6 +141,7 @@ pub fn make(
 
   // With the symmetries, the plan would always put the small numbers in the same places.
   plan = Plan.new(rules, [])
+  demand = Demand { level: request.level, blank: request.blank }
   var set = PuzzleSet.new(rules, symmetries), taken = used
   var rng = random.new(request.seed), open = request.totals
   rng.shuffle(edit open)
@@ -174,30 +170,18 @@ pub fn make(
       next = 0
     }
 
-    (total, one_more) = (open[next], taken.size + 1)
+    one_more = taken.size + 1
     spec before = taken
-    ending = search.take_turn(
-      plan,
-      total,
-      turn,
-      edit rng,
-      edit left,
-      edit taken,
-      one_more,
-      (answer, edit effort) => {
-        is_fair = request.suits(rules, answer, total, edit effort)
-        if not is_fair { some_are_unfair = true }
-        is_fair
-      },
-    )
-
+    ending =
+      search.take_turn(plan, open[next], turn, edit rng, edit left, edit taken, one_more, demand)
+    if ending is :sifted { some_are_unfair = true }
     prove if ending is not :satisfied(_) { is_among(taken, before) } by {
       none_is_new(before, taken)
     }
 
     if ending is :satisfied(answer) {
       for move in symmetries { taken.add(symmetry.apply(move, answer)) }
-      if not set.add(Puzzle.new(rules, answer, total, request.level, edit rng, request.blank)) {
+      if not set.add(Puzzle.new(rules, answer, open[next], demand, edit rng)) {
         panic("the search found a copy of an answer that's taken")
       }
 

@@ -86,7 +86,7 @@ test "a search that gives up doesn't say that there are no answers" {
 test "a turned or reflected answer isn't added" {
   var set = set_of("star-6", 1), rng = random.new(1)
   copied = symmetry.apply(set.symmetries[each(0..12)], set.puzzles[0].answer)
-  expect not set.add(Puzzle.new(set.rules, copied, 26, :easy, edit rng))
+  expect not set.add(Puzzle.new(set.rules, copied, 26, Demand { level: :easy }, edit rng))
 }
 
 test "sets in a row can have every different answer, and none twice" (seed: u8) {
@@ -143,6 +143,6 @@ test "passing over unfair answers uses up the effort" {
     found: 0,
     is_certain: false,
     some_are_used: false,
-    some_are_unfair: true,
+    some_are_unfair: false,
   }
 }

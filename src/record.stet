@@ -1,7 +1,7 @@
 // The text in which a teacher keeps the sets that her class has had. README.md has the format.
 import ./mistake { mistake }
 import ./numbers { Fraction }
-import ./puzzle { Level, Puzzle }
+import ./puzzle { Level, Puzzle, leaves_blank }
 import ./puzzle_set { PuzzleSet, Request, is_among, is_copy }
 import ./rows
 import ./search { Answers }
@@ -145,6 +145,9 @@ pub fn Record.used_count(self, subject: Subject) -> Int {
 
 pub fn Record.new_set(self, subject: Subject, request: Request) -> PuzzleSet {
   claim if succeeds { result.rules == subject.rules }
+  claim if succeeds {
+    every each in result.puzzles { leaves_blank(each.clues, request.blank) }
+  }
 
   // No new answer is that of a row that fits, however it's turned or reflected.
   claim if succeeds {

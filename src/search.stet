@@ -7,10 +7,11 @@ import ./equations { Equation, is_multiple, weight_changed, weighted_sum }
 import ./plan {
   Check, Plan, Step, are_checks_for, is_check_for, is_kept_by, still_blank, weight_in,
 }
+import ./puzzle { Demand }
 import ./rules { Rules, is_answer }
 
 // Only `exhausted` means that the search has met every answer. `sifted` means that it got to the
-// end, but passed some over as unwanted. `satisfied` has the last that it met.
+// end, but passed some over as unsuitable. `satisfied` has the last that it met.
 pub type Ending = exhausted | sifted | satisfied(List<Int>) | out_of_effort
 
 pub type Answers = Set<List<Int>>
@@ -40,8 +41,9 @@ pub spec fn has_every_answer(met: Answers, plan: Plan, total: Int) -> Bool {
 }
 
 // Adds each answer to `met`, until that has `enough`. The search spends `effort`, about one for
-// each test of an equation, so it ends the same way on every machine. `is_wanted` judges each
-// answer that's new, and spends effort for its own work.
+// each test of an equation, so it ends the same way on every machine. It passes over an answer that
+// doesn't suit the `demand`, though it may keep a turned copy, which has other numbers in the
+// blanks.
 fn run(
   plan: Plan,
   total: Int,
@@ -49,12 +51,13 @@ fn run(
   edit effort: Int,
   edit met: Answers,
   enough: Int,
-  is_wanted: fn([Int], edit Int) -> Bool,
+  demand: Demand? = none,
 ) -> Ending {
   claim only_gains_answers(met, old met, plan.rules, total)
   claim if result is :exhausted { has_every_answer(met, plan, total) }
   claim if result is not :satisfied(_) and (old met).size < enough { met.size < enough }
   claim if result is :satisfied(last) and (old met).size < enough { not (old met).has(last) }
+  claim if result is :sifted { demand is some(asked) and not asked.blank.is_empty() }
 
   if not plan.allows(total) { return :exhausted }
   var search = Search {
@@ -73,7 +76,7 @@ fn run(
     starts_on_course(search, answer)
   }
 
-  search.fill_from(0, edit rng, edit effort, edit met, enough, is_wanted)
+  search.fill_from(0, edit rng, edit effort, edit met, enough, demand)
 }
 
 // A search that starts badly can take very long, so callers run many with growing limits.
@@ -90,16 +93,17 @@ pub fn take_turn(
   edit effort: Int,
   edit met: Answers,
   enough: Int,
-  is_wanted: fn([Int], edit Int) -> Bool,
+  demand: Demand? = none,
 ) -> Ending {
   claim only_gains_answers(met, old met, plan.rules, total)
   claim if result is :exhausted { has_every_answer(met, plan, total) }
   claim if result is not :satisfied(_) and (old met).size < enough { met.size < enough }
   claim if result is :satisfied(last) and (old met).size < enough { not (old met).has(last) }
+  claim if result is :sifted { demand is some(asked) and not asked.blank.is_empty() }
 
   var allowance = min(turn, effort)
   effort -= allowance
-  ending = run(plan, total, edit rng, edit allowance, edit met, enough, is_wanted)
+  ending = run(plan, total, edit rng, edit allowance, edit met, enough, demand)
   effort += allowance
   ending
 }
@@ -111,12 +115,13 @@ fn Search.fill_from(
   edit effort: Int,
   edit met: Answers,
   enough: Int,
-  is_wanted: fn([Int], edit Int) -> Bool,
+  demand: Demand?,
 ) -> Ending {
   claim @is_back_at(old self, depth)
   claim only_gains_answers(met, old met, @plan.rules, @total)
   claim if result is not :satisfied(_) and (old met).size < enough { met.size < enough }
   claim if result is :satisfied(last) and (old met).size < enough { not (old met).has(last) }
+  claim if result is :sifted { demand is some(asked) and not asked.blank.is_empty() }
   claim if result is :exhausted {
     every answer: List<Int> {
       if (old self).leads_to(depth, answer) { met.has(answer) }
@@ -127,7 +132,10 @@ fn Search.fill_from(
   step = plan.steps.get(depth) else {
     if not plan.rules.accepts(@arrangement, @total) { panic("the search found a wrong answer") }
     if not met.has(@arrangement) {
-      if not is_wanted(@arrangement, edit effort) { return :sifted }
+      if demand is some(asked) and not asked.suits(plan.rules, @arrangement, @total, edit effort) {
+        return :sifted
+      }
+
       met.add(@arrangement)
     }
 
@@ -191,7 +199,7 @@ fn Search.fill_from(
       stays_on_course(entry, self, depth, at, answer)
     }
 
-    ending = @fill_from(depth + 1, edit rng, edit effort, edit met, enough, is_wanted)
+    ending = @fill_from(depth + 1, edit rng, edit effort, edit met, enough, demand)
     subtract(edit @lacking, step.checks, -number)
     @unused.insert(at, number)
     prove @lacking == entry.lacking and @unused == entry.unused

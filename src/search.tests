@@ -4,8 +4,7 @@ import ./symmetry
 
 fn answers_of(plan: Plan, total: Int) -> List<List<Int>> {
   var rng = random.new(total), effort = Int.max_value(), found = Set<List<Int>>()
-  expect run(plan, total, edit rng, edit effort, edit found, Int.max_value(), (_, _) => true)
-    is :exhausted
+  expect run(plan, total, edit rng, edit effort, edit found, Int.max_value()) is :exhausted
   found.keys()
 }
 
@@ -34,23 +33,26 @@ test "the counts of different answers are the published ones" {
 test "a search says why it ended" {
   plan = Plan.new(rules_of("star-6"), [])
   var rng = random.new(1), effort = 10, met = Set<List<Int>>()
-  expect run(plan, 26, edit rng, edit effort, edit met, 1, (_, _) => true) is :out_of_effort
+  expect run(plan, 26, edit rng, edit effort, edit met, 1) is :out_of_effort
   effort = 1_000_000
-  expect run(plan, 26, edit rng, edit effort, edit met, 1, (_, _) => true) is :satisfied(answer)
+  expect run(plan, 26, edit rng, edit effort, edit met, 1) is :satisfied(answer)
     and met.keys() == [answer]
   expect effort < 1_000_000
 }
 
-test "a search passes over just the unwanted answers, and says if there were any" (seed: Int) {
+test "a search passes over just the unsuitable answers, and says if there were any" (seed: Int) {
   rules = random_rules(seed)
   answers = all_answers(rules)
   var rng = random.new(seed), effort = Int.max_value(), met = Set<List<Int>>()
   total = total_of(rules, rng.choice(answers) else return)
-  plan = Plan.new(rules, [])
-  ending =
-    run(plan, total, edit rng, edit effort, edit met, Int.max_value(), (answer, _) => answer[0] > 0)
+  demand = Demand { level: :hard, blank: [0, 1, 2] }
+  ending = run(Plan.new(rules, []), total, edit rng, edit effort, edit met, Int.max_value(), demand)
 
+  given = Size(max(rules.numbers.size - 3, 0))
+  var completions = Map<List<Int>, Int>()
+  for answer in answers { completions.increment(answer.last_items(given)) }
   with_total = answers.filter(answer => total_of(rules, answer) == total)
-  expect met.keys().sorted() == with_total.filter(answer => answer[0] > 0).sorted()
-  expect ending == if met.size == with_total.size { Ending.exhausted } else { Ending.sifted }
+  fair = with_total.filter(answer => given > 0 and completions.get(answer.last_items(given)) == 1)
+  expect met.keys().sorted() == fair.sorted()
+  expect ending == if fair == with_total { Ending.exhausted } else { Ending.sifted }
 }

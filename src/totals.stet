@@ -119,8 +119,7 @@ pub fn survey(
       if left <= 0 or not tallies[index].is_open(enough) { continue }
       edit met = answers[index]
       wanted = tallies[index].used + enough
-      ending =
-        search.take_turn(plan, total, turn, edit rng, edit left, edit met, wanted, (_, _) => true)
+      ending = search.take_turn(plan, total, turn, edit rng, edit left, edit met, wanted)
       tally = Tally { ..tallies[index], found: met.size, is_complete: ending is :exhausted }
       prove are_answers(met, plan.rules, total)
       prove tally.is_true_of(plan.rules) by {
