@@ -89,3 +89,27 @@ test "blanks that no answer could suit are refused with the reason, even on a la
     expect_refusal("{make} triangle-12 --blank 'A B C' --level easy", 1, "done by subtraction")
   })
 }
+
+test "--again with --blank mentions --blank, whatever else is wrong" with scenarios {
+  others = each("", "--record class.txt --seed 8")
+  with_tool(
+    () => expect_refusal("make wheel-4 --again 8 --blank hub -o out {others}", 2, "with --blank")
+  )
+}
+
+test "without --blank, a seed makes the puzzles that it always has" with scenarios {
+  make = "make -n 2 --record class.txt -o out --replace"
+  with_tool(() => {
+    expect run_command("{make} triangle-4 --seed 1").exit_code == 0
+    expect run_command("{make} wheel-8 --level easy --seed 2").exit_code == 0
+    expect read_file("class.txt") == """
+      set 1 medium
+      puzzle A=1 B=2 C=3* a1=8* a2=6* b1=5 b2=7* c1=9* c2=4
+      puzzle A=9* B=8* C=7 a1=5* a2=1 b1=6* b2=2 c1=3* c2=4
+      set 2 easy
+      puzzle rim1=2 rim2=6* rim3=5 rim4=1* rim5=7* rim6=3* rim7=4* rim8=8 hub=9
+      puzzle rim1=4* rim2=1 rim3=3 rim4=2* rim5=6 rim6=9* rim7=7* rim8=8 hub=5*
+
+      """
+  })
+}

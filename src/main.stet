@@ -44,10 +44,10 @@ data MakeOptions {
   replace: Bool,  // remove an earlier set's pages from the folder
   effort: Positive = 10,  // how long to search for each answer, roughly in seconds
 }
-  where again is none or record is not none, "--again needs --record",
+  where again is none or blank.is_empty(), "--again can't be used with --blank",
+    again is none or record is not none, "--again needs --record",
     again is none or (seed is none and count is none and total is none and level is none),
     "--again can't be used with --seed, --count, --total or --level",
-    again is none or blank.is_empty(), "--again can't be used with --blank",
     blank.is_empty() or blank.any(names => not names.is_blank()), "--blank needs a circle's name"
 
 // Every --blank counts, since a circle that only an earlier one names mustn't be given away.
