@@ -48,17 +48,33 @@ fn stretches_of(ink: [Point], circles: [Patch]) -> List<List<Point>> {
   parts.filter(part => not part.is_empty())
 }
 
+fn circles_on(card: Str) -> List<Patch> {
+  card.lines().filter(row => row.starts_with("<circle") and row.contains("stroke=")).map(row => {
+    Patch { center: vec2(attribute(row, "cx"), attribute(row, "cy")), radius: attribute(row, "r") }
+  })
+}
+
+// Whether some of every stretch has paper between it and all the other lines.
+fn shows_every_stretch(card: Str) -> Bool {
+  polylines = card.lines().filter(row => row.starts_with("<polyline"))
+  (inks, width) = (polylines.map(row => ink_of(row)), attribute(polylines[0], "stroke-width"))
+  for line, ink in inks {
+    others = inks[..line] + inks[line + 1..]
+    for stretch in stretches_of(ink, circles_on(card)) {
+      if not stretch.any(dot => others.all(other => gap_to(other, dot) > width)) { return false }
+    }
+  }
+
+  true
+}
+
 // Returns each line's mark, or nothing if the card has no letters. A letter has to be large enough
 // to read, clear of everything else, and plainly on one line or beside it.
 fn read_marks(card: Str) -> List<Text> {
-  var circles = List<Patch>(), letters = List<Letter>(), inks = List<List<Point>>()
+  circles = circles_on(card)
+  var letters = List<Letter>(), inks = List<List<Point>>()
   for row in card.lines() {
     if row.starts_with("<polyline") { inks.push(ink_of(row)) }
-    if row.starts_with("<circle") and row.contains("stroke=") {
-      center = vec2(attribute(row, "cx"), attribute(row, "cy"))
-      circles.push(Patch { center, radius: attribute(row, "r") })
-    }
-
     if row.starts_with("<text") and between(row, ">", "<").bytes is ['A'..='Z'] {
       size = attribute(row, "font-size")
       expect size >= 2.0
@@ -276,6 +292,28 @@ test "a --per-page that would make the letters too small is refused" with scenar
       svg = read_file("out/puzzles-1.svg") else panic("the page wasn't saved")
       letters = svg.lines().filter(row => row.ends_with(">A</text>"))
       expect letters.size > 0 and letters.all(row => attribute(row, "font-size") >= 2.0)
+    }
+  })
+}
+
+const hoop = """
+  circle A at 0 0
+  circle B at 1 0
+  circle C at 0 12
+  circle D at 7 0
+  line D E B A
+  ring A B C
+  """
+
+test "a round ring doesn't hide the end of a line" with scenarios {
+  scenarios.run(main.main, autostart: false, () => {
+    write_file("hoop.txt", hoop)
+    expect run_command("make hoop.txt -n 1 --seed 1 -o out").stdout
+      == "Saved set 1 in out: 1 puzzle on 1 page, with keys\n"
+    for side in ["puzzles", "key"] {
+      svg = read_file("out/{side}-1.svg") else panic("the page wasn't saved")
+      expect shows_every_stretch(svg)
+      expect read_marks(svg) == ["A", "C"]
     }
   })
 }
