@@ -122,7 +122,11 @@ fn printed_marks(description: Str, options: Str) -> List<Text> {
   for side in ["puzzles", "key"] {
     svg = read_file("out/{side}-1.svg") else panic("the page wasn't saved")
     parts = svg.split_text("<g>").list()
-    for card in parts[1..] { readings.push(read_marks(card)) }
+    for card in parts[1..] {
+      expect shows_every_stretch(card)
+      readings.push(read_marks(card))
+    }
+
     expect parts[0].contains("Follow the marks") == not readings[0].is_empty()
   }
 
@@ -315,5 +319,28 @@ test "a round ring doesn't hide the end of a line" with scenarios {
       expect shows_every_stretch(svg)
       expect read_marks(svg) == ["A", "C"]
     }
+  })
+}
+
+test "lines and rings that run between two close circles all show" (seed: Int) with scenarios {
+  // One may go straight on. The others go round a trapezoid, whose corners a round ring can pass.
+  var rng = random.new(seed), lines = List<List<Cell>>()
+  for y in rng.sample([-8, -6, -3, 0, 2, 5, 8], 2 + rng.below(2)) {
+    x = rng.below(4)
+    own: List<Cell> = if y == 0 { [(3 + x, 0), (7, 0)] } else { [(1 + x, y), (-x, y)] }
+    lines.push([(0, 0), (1, 0)] + own)
+  }
+
+  var text = "numbers {numbers_for(lines, edit rng).map(number => "{number}").join(" ")}\n"
+  for row in describe_walks(lines).lines() {
+    text.add(row.replace("line", if rng.chance(0.6) { "ring" } else { "line" }) + "\n")
+  }
+
+  scenarios.run(main.main, autostart: false, () => {
+    // A ring that can't be round may run through another's circle, and then isn't a figure at all.
+    write_file("figure", text)
+    if run_command("totals figure --total 0").stderr.contains(" runs through ") { return }
+    marks = printed_marks(text, "--total 5000 -n 1")
+    expect Set.of(marks).size == marks.size
   })
 }
