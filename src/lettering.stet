@@ -2,10 +2,11 @@
 // own units, so that a puzzle and its key have their letters in the same places.
 import vectors { vec2 }
 import ./figure { Figure }
-import ./geometry { Point, Segment, distance }
+import ./geometry { Point, distance }
 import ./marks { Mark }
 import ./mistake { Mistake, mistake }
 import ./outline { Outline, line_width }
+import ./stretch { Stretch, stretches_of }
 
 // A letter is on its line at `anchor`, or else beside it in the direction of `side`.
 pub data Letter { mark: Mark, anchor: Point, side: Point? }
@@ -39,74 +40,12 @@ pub fn Lettering.of(figure: Figure, outline: Outline, marks: [Mark]) -> Letterin
   fail too_crowded()
 }
 
-// The part of a line's course from one circle to the next.
-type Stretch { line: Size, segments: List<Segment> }
-
-fn stretches_of(figure: Figure, outline: Outline) -> List<Stretch> {
-  var stretches = List<Stretch>(), rings = Set<List<Size>>()
-  for line, course in outline.courses {
-    circles = figure.lines[line].circles
-    if outline.is_round[line] {
-      // A round ring that's described twice is seen once.
-      if rings.has(circles.sorted()) { continue }
-      rings.add(circles.sorted())
-    }
-
-    // A round ring may start between two circles, so it's followed round twice.
-    followed = if outline.is_round[line] { course + course[1..] } else { copy course }
-    for segments in cut_at_circles(followed, circles, outline) {
-      stretches.push(Stretch { line, segments })
-    }
-  }
-
-  stretches
-}
-
-// A part that the course retraces is listed once.
-fn cut_at_circles(course: [Point], circles: [Size], outline: Outline) -> List<List<Segment>> {
-  var parts = Map<(Size, Size), List<Segment>>(), part = List<Segment>(), last: Size? = none
-  for at in 1..course.size {
-    var rest = Segment { from: course[at - 1], to: course[at] }
-    met = circles.filter(circle => rest.distance_to(outline.centers[circle]) < outline.radius)
-    for circle in met.sorted_by(circle => distance(course[at - 1], outline.centers[circle])) {
-      cut = rest.nearest_to(outline.centers[circle])
-      if last is some(from) and from != circle {
-        part.push(Segment { from: rest.from, to: cut })
-        parts[(min(from, circle), max(from, circle))] = part
-      }
-
-      part = []
-      last = circle
-      rest.from = cut
-    }
-
-    if rest.from != rest.to { part.push(rest) }
-  }
-
-  parts.values()
-}
-
-// The point that's this share of the way along, and the direction across the line there.
-fn Stretch.point_at(self, share: F64) -> (Point, Point) {
-  var left = share * @segments.sum(segment => distance(segment.from, segment.to))
-  for segment in @segments {
-    length = distance(segment.from, segment.to)
-    if left < length {
-      across = (segment.to - segment.from).perpendicular().scale(1.0 / length)
-      return (segment.from.mix(segment.to, left / length), across)
-    }
-
-    left -= length
-  }
-
-  panic("the share is under 1")
-}
-
 // From the best to the worst: on the line and then beside it, from the middle outward.
-fn Stretch.places_for(self, mark: Mark) -> List<Letter> {
+fn places_for(stretch: Stretch, mark: Mark) -> List<Letter> {
   var on_line = List<Letter>(), beside = List<Letter>()
   for step in 1..64 {
-    (anchor, across) = @point_at(0.5 + F64(if step % 2 == 0 { step / 2 } else { -step / 2 }) / 64.0)
+    (anchor, across) =
+      stretch.point_at(0.5 + F64(if step % 2 == 0 { step / 2 } else { -step / 2 }) / 64.0)
     on_line.push(Letter { mark, anchor, side: none })
     for side in [across, vec2(-across.x, -across.y)] { beside.push(Letter { mark, anchor, side }) }
   }
@@ -117,7 +56,7 @@ fn Stretch.places_for(self, mark: Mark) -> List<Letter> {
 fn place_all(stretches: [Stretch], marks: [Mark], size: F64, outline: Outline) -> List<Letter>? {
   var letters = List<Letter>()
   for index, stretch in stretches {
-    places = stretch.places_for(marks[stretch.line])
+    places = places_for(stretch, marks[stretch.line])
     letter =
       try places.first_where(place => place.is_clear(size, outline, stretches, index, letters))
     letters.push(letter)

@@ -1,0 +1,72 @@
+// Cuts the lines' courses at their circles.
+import ./figure { Figure }
+import ./geometry { Point, Segment, distance }
+import ./outline { Outline }
+
+// The part of a line's course from one circle to the next.
+pub data Stretch { line: Size, from: Size, to: Size, segments: List<Segment> }
+
+// This is the same whichever way the stretch is followed.
+pub fn Stretch.ends(self) -> (Size, Size) { (min(@from, @to), max(@from, @to)) }
+
+// A stretch that its line retraces is listed once.
+pub fn stretches_of(figure: Figure, outline: Outline) -> List<Stretch> {
+  var stretches = List<Stretch>(), rings = Set<List<Size>>()
+  for line in 0..outline.courses.size {
+    circles = figure.lines[line].circles
+    if outline.is_round[line] {
+      // A round ring that's described twice is seen once.
+      if rings.has(circles.sorted()) { continue }
+      rings.add(circles.sorted())
+    }
+
+    walk = walk_along(line, figure, outline)
+    stretches.append(Map.of(walk, stretch => (stretch.ends(), stretch)).values())
+  }
+
+  stretches
+}
+
+// A line's stretches, in the order that its course takes them.
+pub fn walk_along(line: Size, figure: Figure, outline: Outline) -> List<Stretch> {
+  (course, circles) = (outline.courses[line], figure.lines[line].circles)
+
+  // A round ring may start between two circles, so it's followed round twice.
+  followed = if outline.is_round[line] { course + course[1..] } else { copy course }
+  var walk = List<Stretch>(), segments = List<Segment>(), last: Size? = none
+  for at in 1..followed.size {
+    var rest = Segment { from: followed[at - 1], to: followed[at] }
+    met = circles.filter(circle => rest.distance_to(outline.centers[circle]) < outline.radius)
+    for circle in met.sorted_by(circle => distance(followed[at - 1], outline.centers[circle])) {
+      cut = rest.nearest_to(outline.centers[circle])
+      if last is some(from) and from != circle {
+        segments.push(Segment { from: rest.from, to: cut })
+        walk.push(Stretch { line, from, to: circle, segments })
+      }
+
+      segments = []
+      last = circle
+      rest.from = cut
+    }
+
+    if rest.from != rest.to { segments.push(rest) }
+  }
+
+  walk
+}
+
+// The point that's this share of the way along, and the direction across the line there.
+pub fn Stretch.point_at(self, share: F64) -> (Point, Point) {
+  var left = share * @segments.sum(segment => distance(segment.from, segment.to))
+  for segment in @segments {
+    length = distance(segment.from, segment.to)
+    if left < length {
+      across = (segment.to - segment.from).perpendicular().scale(1.0 / length)
+      return (segment.from.mix(segment.to, left / length), across)
+    }
+
+    left -= length
+  }
+
+  panic("the share is under 1")
+}
