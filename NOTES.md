@@ -1,6 +1,8 @@
 # Notes
 
 ## Open questions
+- How much paper between two lines is enough? We ask for a tenth of a line's width, which is about
+  0.1 mm where circles are 9 mm across. More would copy better, but would change more of your pages.
 - When `--blank` leaves too few puzzles of your level, would you take harder ones instead? We keep to
   the level and exit with 1. So a triangle with all three corners blank can't be `easy`, since no side
   can then be done by subtraction.
@@ -11,12 +13,12 @@
 3. The starting numbers leave one completion, and it's the one in the key.
 4. No two puzzles in a set have answers that are turns or reflections of each other.
 5. A total is called possible only if it has an answer, and impossible only if it has none.
-6. The picture shows the figure that I described: each line runs through its own circles, and no others,
-   and isn't hidden under another line.
+6. The picture shows the figure that I described: each line runs through its own circles, and no others.
+   Between each two neighboring circles, some of it has paper between it and every other line.
 7. Every puzzle has at least one starting number, and at least one blank.
 8. `--replace` takes away none of my old set until all of the new one is written.
 9. However a run ends, it never leaves a page of puzzles without its own key, or pages of two sets.
-10. A pupil can tell which circles are on each line from a black-and-white copy.
+10. On a black-and-white copy, a pupil can follow each line to its end, and tell which circles are on it.
 11. A new set never has an answer that's used in its record, however it's turned or reflected.
 12. Every puzzle that's saved with a record is in that record, however the run ends.
 13. A record only ever gains whole sets, at its end. Runs at the same time share no answer and lose
@@ -55,6 +57,9 @@
 - A figure is refused if a circle is on no line, two circles are in one place, or a line runs through
   a circle that isn't on it, or its circles are so small that a round ring slips past one. Lines that
   run between the same two circles bow apart, even if one is only doubling back.
+- If any line would be hidden, all that are too close for their letters bow apart as well. A round
+  ring bows only if it's still too close once the other lines have, and only between those circles.
+- A round ring that's described twice is drawn once, unless it has to bow.
 - Lines take eight colors in turn, but two that end or bend at the same circle differ where they can,
   and most of all if one would seem to go on into the other.
 - A line counts as straight if it turns by less than 1°, or only doubles back along itself. One that

@@ -25,7 +25,9 @@ pub fn too_crowded() -> Mistake {
 
 // The letters are as large as they can all be, up to about the size of the numbers.
 pub fn Lettering.of(figure: Figure, outline: Outline, marks: [Mark]) -> Lettering {
-  stretches = stretches_of(figure, outline)
+  // A stretch that its line retraces has one letter.
+  passes = stretches_of(figure, outline)
+  stretches = Map.of(passes, each => ((each.line, each.ends()), each)).values()
   var size = outline.radius
 
   // No paper is large enough for a letter under a twentieth of a circle's radius to be read.
@@ -84,9 +86,7 @@ fn Letter.is_clear(
 
   from_lines = line_width * radius / 2.0 + if @side is none { size / 2.0 } else { size }
   for index, stretch in stretches {
-    if index != own and stretch.segments.any(segment => segment.distance_to(center) < from_lines) {
-      return false
-    }
+    if index != own and stretch.distance_to(center) < from_lines { return false }
   }
 
   true

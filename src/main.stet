@@ -105,7 +105,7 @@ fn read_subject(figure: cli.File, numbers: Text?) -> Subject {
 }
 
 fn make(figure: cli.File, options: MakeOptions) {
-  subject = read_subject(figure, options.numbers)
+  subject = read_subject(figure, options.numbers).drawn_apart()
   line_marks = marks.choose(subject.figure, subject.outline, options.effort * effort_unit)
 
   loop {

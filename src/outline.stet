@@ -67,7 +67,7 @@ pub fn Outline.of(figure: Figure) -> Outline {
   outline
 }
 
-fn Outline.is_faithful_to(self, lines: [List<Size>]) -> Bool {
+pub fn Outline.is_faithful_to(self, lines: [List<Size>]) -> Bool {
   claim result == @shows(lines)
 
   if @courses.size != lines.size { return false }

@@ -340,7 +340,33 @@ test "lines and rings that run between two close circles all show" (seed: Int) w
     // A ring that can't be round may run through another's circle, and then isn't a figure at all.
     write_file("figure", text)
     if run_command("totals figure --total 0").stderr.contains(" runs through ") { return }
-    marks = printed_marks(text, "--total 5000 -n 1")
+
+    // Two lines always have room for letters of 2 mm, but three may not if the circles are small.
+    options = "--total 5000 -n 1"
+    said = run_command("make figure {options} --level easy --seed 1 -o trial").stderr
+    if lines.size == 3 and said.contains("the marks on the lines would be too small") { return }
+    if lines.size == 3 and said.contains("the circles would be too small to write in") { return }
+    marks = printed_marks(text, options)
     expect Set.of(marks).size == marks.size
+  })
+}
+
+test "a short line isn't hidden by the lines that cross it" with scenarios {
+  places = ["A at 0 0", "B at 1 0", "C at -0.17 6", "D at 1.03 -6", "E at 1.17 6", "F at -0.03 -6"]
+  text = places.map(place => "circle {place}\n").join("") + "line A B\nline C D\nline E F"
+  scenarios.run(main.main, autostart: false, () => {
+    expect printed_marks(text, "-n 1") == ["A", "C", "E"]
+  })
+}
+
+test "three lines that are drawn apart leave room for their letters" with scenarios {
+  lines: List<List<Cell>> = [
+    [(0, 0), (1, 0), (2, 5), (-1, 5)],
+    [(0, 0), (1, 0), (5, 0), (7, 0)],
+    [(0, 0), (1, 0), (4, 8), (-3, 8)],
+  ]
+  text = describe_walks(lines).replace("line 0,0 1,0 4,8", "ring 0,0 1,0 4,8")
+  scenarios.run(main.main, autostart: false, () => {
+    expect printed_marks(text, "-n 1") == ["A", "C", "E"]
   })
 }

@@ -9,7 +9,7 @@ pub data Stretch { line: Size, from: Size, to: Size, segments: List<Segment> }
 // This is the same whichever way the stretch is followed.
 pub fn Stretch.ends(self) -> (Size, Size) { (min(@from, @to), max(@from, @to)) }
 
-// A stretch that its line retraces is listed once.
+// A stretch is listed each time that its line's walk passes it.
 pub fn stretches_of(figure: Figure, outline: Outline) -> List<Stretch> {
   var stretches = List<Stretch>(), rings = Set<List<Size>>()
   for line in 0..outline.courses.size {
@@ -20,18 +20,16 @@ pub fn stretches_of(figure: Figure, outline: Outline) -> List<Stretch> {
       rings.add(circles.sorted())
     }
 
-    walk = walk_along(line, figure, outline)
-    stretches.append(Map.of(walk, stretch => (stretch.ends(), stretch)).values())
+    stretches.append(walk_along(line, figure, outline))
   }
 
   stretches
 }
 
-// A line's stretches, in the order that its course takes them.
+// A line's stretches, in the order that its course takes them. A round ring may start between two
+// circles, so it's followed round twice.
 pub fn walk_along(line: Size, figure: Figure, outline: Outline) -> List<Stretch> {
   (course, circles) = (outline.courses[line], figure.lines[line].circles)
-
-  // A round ring may start between two circles, so it's followed round twice.
   followed = if outline.is_round[line] { course + course[1..] } else { copy course }
   var walk = List<Stretch>(), segments = List<Segment>(), last: Size? = none
   for at in 1..followed.size {
@@ -53,6 +51,16 @@ pub fn walk_along(line: Size, figure: Figure, outline: Outline) -> List<Stretch>
   }
 
   walk
+}
+
+pub fn Stretch.points(self) -> List<Point> {
+  [@segments[0].from] + @segments.map(segment => segment.to)
+}
+
+pub fn Stretch.distance_to(self, point: Point) -> F64 {
+  var nearest = F64.infinity()
+  for segment in @segments { nearest = min(nearest, segment.distance_to(point)) }
+  nearest
 }
 
 // The point that's this share of the way along, and the direction across the line there.

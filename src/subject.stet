@@ -1,4 +1,5 @@
 // A figure and its numbers, read and checked. Its claims tie what's solved to what was described.
+import ./apart
 import ./description { Description }
 import ./figure { Figure }
 import ./numbers { Notation }
@@ -37,6 +38,11 @@ pub fn Subject.new(described: Description, chosen_numbers: Text?) -> Subject {
     notation: set.notation,
     symmetries: symmetry.find_all(figure),
   }
+}
+
+// Only printing needs this, so a figure that's too crowded for it still has its totals listed.
+pub fn Subject.drawn_apart(self) -> Subject {
+  Subject { ..self, outline: apart.draw(@figure, @outline) }
 }
 
 // The chosen total, or else all that could have an answer.
