@@ -316,3 +316,63 @@ test "nine lines that bend at one circle aren't printed, but their totals are li
       """
   })
 }
+
+const spoked_star = """
+  around A B C D E radius 10
+  line E f a B
+  line A g b C
+  line B h c D
+  line C i d E
+  line D j e A
+  line A f k o d
+  line B g l k e
+  line C h m l a
+  line D i n m b
+  line E j o n c
+  """
+
+const medians = """
+  around A B C radius 10
+  line A c B
+  line B a C
+  line C b A
+  line A D d a
+  line B E e b
+  line C F f c
+  line D f E
+  line E d F
+  line F e D
+  """
+
+test "a circle whose place would be a guess is asked for" with scenarios {
+  with_tool(() => {
+    write_file("star.txt", spoked_star)
+    expect run_command("make star.txt -n 1 --seed 1 -o out")
+      == refusal(2, "star.txt: can't tell where f goes, so add a row such as: circle f at 3 4")
+
+    write_file("medians.txt", medians)
+    expect run_command("totals medians.txt")
+      == refusal(2, "medians.txt: can't tell where D goes, so add a row such as: circle D at 3 4")
+  })
+}
+
+test "with the places that were asked for, a figure has its symmetries" with scenarios {
+  with_tool(() => {
+    write_file("placed.txt", "around a b c d e radius 3.09\n{spoked_star}")
+    expect run_command("totals placed.txt --count-to 2").stdout == """
+      20 circles, 10 lines, 5 symmetries
+      Total  Answers, not counting turns and reflections
+         46  2 or more
+         47  2 or more
+         48  2 or more
+         49  2 or more
+         50  2 or more
+         51  2 or more
+      No other total is possible.
+
+      """
+
+    write_file("medians.txt", "around D E F radius 5\n{medians}")
+    expect run_command("totals medians.txt").stdout.starts_with("12 circles, 9 lines, 6 symmetries")
+  })
+}
