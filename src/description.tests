@@ -128,3 +128,48 @@ test "lines between evenly spaced circles are straight, whatever the order of th
     expect centers.all(center => whole.distance_to(center) < 1e-9)
   }
 }
+
+// Rows that a turn by one corner takes to themselves. Circle "2,0" is of the second kind, and turns
+// onto "2,1". Just the corners are placed, and no circle is between the ends of more than two
+// lines.
+fn regular_rows(corners: Int, edit rng: random.Rng) -> List<Text> {
+  var patterns: List<List<(Int, Int)>> = [[(0, 0), (0, 1 + rng.below(corners - 1))]]
+  for kind in 1..=1 + rng.below(3) {
+    for turn in rng.sample(List.filled_by(corners, at => at), 1 + rng.below(2)) {
+      edit pattern = patterns[rng.below(patterns.size)]
+      pattern.insert(1 + rng.below(pattern.size - 1), (kind, turn))
+    }
+
+    if rng.chance(0.5) {
+      patterns.push([(rng.below(kind), 0), (kind, rng.below(corners))])
+    }
+  }
+
+  var rows: List<Text> = ["around {List.filled_by(corners, at => "0,{at}").join(" ")} radius 10"]
+  for pattern in patterns {
+    for shift in 0..corners {
+      names = pattern.map(((kind, turn)) => "{kind},{(turn + shift) % corners}")
+      rows.push("line {names.join(" ")}")
+    }
+  }
+
+  rng.shuffle(edit rows)
+  rows
+}
+
+test "a regular description makes a regular figure, or else a place is asked for" (seed: Int) {
+  var rng = random.new(seed)
+  corners = 3 + rng.below(5)
+  described = parse(regular_rows(corners, edit rng).join("\n")) catch e {
+    expect e.message.starts_with("can't tell where")
+    return
+  }
+
+  clockwise = on_dial(1.0, 90.0 + 360.0 / F64(corners))
+  for circle in described.figure.circles {
+    (kind, digits) = circle.name.cut(',')
+    turn = digits?.to_int() else panic("a name ends with its turn")
+    landing = circle.center.rotate(clockwise)
+    expect is_at(described.figure, "{kind},{(turn + 1) % corners}", landing.x, landing.y)
+  }
+}
