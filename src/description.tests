@@ -85,6 +85,12 @@ test "a circle goes where its lines cross, even if their ends have to be spaced 
   expect is_at(figure, "o", 0.0, 0.0)
 }
 
+test "circles aren't spaced if one of them is also between the ends of another line" {
+  rows = "circle A at 0 0\ncircle D at 3 0\ncircle E at 1 5\nline A B C D\n"
+  expect complaint(rows + "line E {each("C A", "A C D", "C F")}").starts_with("can't tell where B")
+  expect is_at(parse(rows + each("line E C", "ring E C A")).figure, "C", 2.0, 0.0)
+}
+
 test "lines between evenly spaced circles are straight, whatever the order of the rows" (
   seed: Int,
 ) {

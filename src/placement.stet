@@ -7,13 +7,13 @@ import ./geometry { Point, Segment }
 // how far along it that one would be if they were evenly spaced, and all the circles that it holds.
 type Gap { segment: Segment, fraction: F64, circles: List<Size> }
 
-// Leaves out any circle that isn't between two placed ones on a line.
+// Leaves out any circle whose place doesn't follow from the lines.
 pub fn fill_in(lines: [Line], edit places: List<Point?>) {
   while next_place(lines, places) is some((circle, center)) { places[circle] = center }
 }
 
-// Crossings go first, since they leave no choice. A gap that may yet be crossed is spaced last,
-// since the line that crosses it may only be waiting for its ends to be placed.
+// Crossings go first, since they leave no choice. A gap that another line may cross is never
+// spaced, since that would bend the other line, and let the order of the rows shape the figure.
 fn next_place(lines: [Line], places: [Point?]) -> (Size, Point)? {
   var spaceable = List<(Size, Gap)>()
   for circle, place in places {
@@ -25,10 +25,10 @@ fn next_place(lines: [Line], places: [Point?]) -> (Size, Point)? {
       }
     }
 
-    if gaps.first() is some(gap) { spaceable.push((circle, gap)) }
+    if gaps.first() is some(gap) and not gap.may_be_crossed(lines) { spaceable.push((circle, gap)) }
   }
 
-  (circle, gap) = try spaceable.min_by(((_, each)) => each.may_be_crossed(lines))
+  (circle, gap) = try spaceable.first()
   (circle, gap.segment.from.mix(gap.segment.to, gap.fraction))
 }
 

@@ -118,17 +118,18 @@ test "a long figure that's sketched with a bow or a wave is safe" (seed: Int, is
   neat = figure_of(long_figure(edit rng, is_terse))
   width = width_of(neat.centers())
   (slip, waves, phase) = (width / 16.0, 2.0 * rng.float(), 360.0 * rng.float())
-  var places = neat.circles.map(circle => if circle.is_inferred {
-    none
-  } else {
-    swing = on_dial(slip, phase + 360.0 * waves * circle.center.x / width).y
-    some(circle.center + vec2(0.0, swing))
-  })
-
-  placement.fill_in(neat.lines, edit places)
   var sketch = copy neat
+  for edit circle in sketch.circles {
+    circle.center.y += on_dial(slip, phase + 360.0 * waves * circle.center.x / width).y
+  }
+
+  var places = sketch.circles.map(each => if each.is_inferred { none } else { some(each.center) })
+  placement.fill_in(neat.lines, edit places)
+
+  // Where an upright misses the row, the teacher is asked for places, and puts them on the wave.
   for index, place in places {
-    sketch.circles[index].center = place else panic("it's between two others")
+    edit circle = sketch.circles[index]
+    if place is some(center) { circle.center = center } else { circle.is_inferred = false }
   }
 
   if not has_layout(sketch, Layout.of(neat)) { return }
