@@ -244,6 +244,29 @@ test "a sketch in two pieces gets a warning, and the neat figure doesn't" with s
   })
 }
 
+const target_lines = "ring A B C\nring D E F\nring G H I\nline A D G\nline B E H\nline C F I\n"
+
+test "a sketch with rings gets a warning, and the neat figure doesn't" with scenarios {
+  places = [
+    "A at 1 2", "B at -1 -1", "C at 2 -1", "D at 1 4", "E at -2 -1", "F at 4 -1", "G at 1 8",
+    "H at -6 -3", "I at 7 -3",
+  ]
+  warning = "magic: warning: the figure has rings, and 1 symmetry was found, so place it exactly if you meant more\n"
+  with_tool(() => {
+    write_file("target.txt", places.map(place => "circle {place}\n").join("") + target_lines)
+    expect run_command("totals target.txt").stderr == warning
+    expect run_command("make target.txt --seed 1 --per-page 1 -o out") == CommandResult {
+      stdout: "Saved set 1 in out: 4 puzzles on 4 pages, with keys\n",
+      stderr: warning,
+    }
+
+    neat = "around A B C radius 1.9\naround D E F radius 3.7\naround G H I radius 7.5\n"
+    write_file("neat.txt", neat + target_lines)
+    listed = run_command("totals neat.txt")
+    expect listed.stdout.starts_with("9 circles, 6 lines, 6 symmetries\n") and listed.stderr == ""
+  })
+}
+
 // Merges groups of circles for as long as two of them share one.
 fn count_pieces(lines: [List<Int>]) -> Int {
   var pieces = List<Set<Int>>()
