@@ -280,7 +280,7 @@ fn count_pieces(lines: [List<Int>]) -> Int {
   pieces.size
 }
 
-test "just the figures in several pieces that have a circle row get a warning" (seed: Int)
+test "just the figures with a circle row, and several pieces or a ring, get a warning" (seed: Int)
     with scenarios {
   // The circles are on a dial, where lines may cross without joining.
   var rng = random.new(seed), lines = List<List<Int>>(), text = ""
@@ -299,20 +299,23 @@ test "just the figures in several pieces that have a circle row get a warning" (
   }
 
   for line in lines {
-    text.add("line {line.map(circle => "{circle}").join(" ")}\n")
+    keyword = if line.size > 2 and rng.chance(0.5) { "ring" } else { "line" }
+    text.add("{keyword} {line.map(circle => "{circle}").join(" ")}\n")
   }
 
   pieces = count_pieces(lines)
+  is_unsafe = by_hand > 0 and (pieces > 1 or text.contains("ring"))
+  reason = if pieces > 1 { "{pieces} pieces" } else { "rings" }
   with_tool(() => {
     write_file("figure", text)
     listed = run_command("totals figure --count-to 1")
     made = run_command("make figure -n 1 --level easy -o out")
     expect listed.exit_code == 0
-    symmetries = listed.stdout.lines()[0].cut_text("lines, ").1 else ""
+    symmetries = listed.stdout.lines()[0].cut_last(',').1 else ""
     for said in [listed.stderr, made.stderr] {
       warnings = said.lines().filter(row => row.contains("warning"))
-      expect warnings.size == if pieces > 1 and by_hand > 0 { 1 } else { 0 }
-      expect warnings.all(row => row.contains(" {pieces} pieces, and {symmetries} "))
+      expect warnings.size == if is_unsafe { 1 } else { 0 }
+      expect warnings.all(row => row.contains(" {reason}, and{symmetries} "))
     }
   })
 }
