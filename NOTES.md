@@ -45,8 +45,9 @@
     others, or turns them by different amounts.
 - Those rules err toward too many symmetries, which lowers the counts but lets in no repeat and hides
   no total. A figure that would get more than 100 for each circle is refused.
-- The warning about pieces is written even if the `circle` rows are exact, and even if the run then
-  fails. Lines that cross without sharing a circle don't join two pieces.
+- A warning about rings or pieces is written even if the `circle` rows are exact, and even if the run
+  then fails. A figure with both gets just the one about pieces.
+- Lines that cross without sharing a circle don't join two pieces.
 - A set takes the possible totals in turn, in a random order. If there are too few different answers,
   nothing is saved.
 - Without `--seed`, each run makes a new set. The same seed and options make the same pages, if the

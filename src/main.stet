@@ -2,6 +2,7 @@ import cli
 import io
 import system
 import ./description { Description }
+import ./figure { Figure }
 import ./kept_blank { Hopeless }
 import ./lettering { Lettering }
 import ./marks { Mark }
@@ -91,17 +92,25 @@ fn read_description(figure: cli.File) -> Description {
 fn read_subject(figure: cli.File, numbers: Text?) -> Subject {
   described = read_description(figure)
   subject = Subject.new(described, numbers)
-
-  // No line ties one piece to another, so a sketch can't show how they were meant to line up.
-  pieces = subject.figure.piece_count()
-  if described.has_circle_row and pieces > 1 {
+  if described.has_circle_row and risk_to_a_sketch(subject.figure) is some(risk) {
     found = subject.symmetries.size.with_noun("symmetry was", "symmetries were")
     io.print_error(
-      "magic: warning: the figure is in {pieces} pieces, and {found} found, so place it exactly if you meant more"
+      "magic: warning: {risk}, and {found} found, so place it exactly if you meant more"
     )
   }
 
   subject
+}
+
+// Why a sketch of the figure could lose symmetries, however close it is.
+fn risk_to_a_sketch(figure: Figure) -> Text? {
+  // No line ties one piece to another, so a sketch can't show how they were meant to line up.
+  pieces = figure.piece_count()
+  if pieces > 1 { return "the figure is in {pieces} pieces" }
+
+  // A sketch's layout goes by the straight way between a ring's circles, and not by its curve.
+  if figure.lines.any(line => line.is_ring) { return "the figure has rings" }
+  none
 }
 
 fn make(figure: cli.File, options: MakeOptions) {
