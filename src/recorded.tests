@@ -123,6 +123,29 @@ test "make takes what's left, and adds its set after all the earlier text" with 
   })
 }
 
+test "a record whose rows end in a lone carriage return is read, and kept as it is" with scenarios {
+  text = "# Tuesday club\rset 1 medium\rpuzzle rim1=2* rim2=4 rim3=5 rim4=3* hub=1\r"
+    + "puzzle rim1=4* rim2=1* rim3=2 rim4=5 hub=3\r"
+  with_tool(() => {
+    write_file("class.txt", text)
+    expect run_command("totals wheel-4 --record class.txt").stdout == """
+      5 circles, 2 lines, 8 symmetries
+      Total  Answers left, not counting turns and reflections
+          8  0
+          9  0
+         10  1
+      No other total is possible.
+
+      """
+    expect run_command("make wheel-4 --record class.txt -n 1 --seed 2 -o out") == CommandResult {
+      stdout: "Saved set 2 in out: 1 puzzle on 1 page, with keys\nclass.txt now has 3 answers for this figure\n",
+    }
+
+    expect read_file("class.txt")?.starts_with(text) == true
+    expect_refusal("make wheel-4 --record class.txt -n 1 -o more", 1, "no answers left")
+  })
+}
+
 test "a missing record is created, but only by a run that saves its set" with scenarios {
   make = "make wheel-4 --record class.txt --seed 1 -o out"
   with_tool(() => {
