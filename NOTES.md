@@ -24,6 +24,7 @@
 13. A record only ever gains whole sets, at its end. Runs at the same time share no answer and lose
     no row.
 14. A circle that I name with `--blank` never has a starting number.
+15. A record's answers count as used, however its rows end.
 
 ## Other rules that a user would notice
 - One completion means one among all totals, and not just with the total that's printed.
@@ -89,6 +90,7 @@
 - `make` says "answers left" only if a used answer has one of the totals that it tried. Otherwise, or
   if the search gave up, it says what it would without a record.
 - If the record changes while `make` runs, as by another run or an editor, it starts its set afresh.
+- New rows end with a line feed, and one is added before them if the record didn't end with one.
 - A record's folder isn't made for it, so `make` exits with 3 if that's missing.
 - A record that's one of the `--out` folder's pages, or is in its .magic-drafts, is refused with 2,
   since saving pages could remove it.
