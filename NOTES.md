@@ -25,6 +25,8 @@
     no row.
 14. A circle that I name with `--blank` never has a starting number.
 15. A record's answers count as used, however its rows end.
+16. No number in a circle or a bank, in a puzzle or its key, has a size under 2 mm.
+17. A figure that README.md calls safe gets all its symmetries.
 
 ## Other rules that a user would notice
 - One completion means one among all totals, and not just with the total that's printed.
@@ -53,9 +55,11 @@
   nothing is saved.
 - Without `--seed`, each run makes a new set. The same seed and options make the same pages, if the
   same answers are used. So a set that was made with a record is printed again by `--again`.
-- Without `--per-page`, a page has the most of 4, 2 or 1 puzzles that keeps circles 9 mm across, and
-  any letters at a size of 2.8 mm. Circles under 4 mm across are refused, and so are letters under
-  2 mm. The advice for letters is to lower `--per-page` only if one puzzle to a page would do.
+- Without `--per-page`, a page has the most of 4, 2 or 1 puzzles that keeps circles 9 mm across,
+  numbers at a size of 2 mm and any letters at 2.8 mm. Circles under 4 mm across are refused, and so
+  are letters under 2 mm. The advice is to lower `--per-page` only if one puzzle to a page would do.
+- Each number is measured on its own card. A key has no bank, so its figure may be larger, and whether
+  a set fits can depend on which numbers are the starting ones.
 - A figure is refused if a circle is on no line, two circles are in one place, or a line runs through
   a circle that isn't on it, or its circles are so small that a round ring slips past one. Lines that
   run between the same two circles bow apart, even if one is only doubling back.

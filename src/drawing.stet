@@ -162,12 +162,17 @@ fn clearing(center: Point, size: F64) -> Html {
     """
 }
 
+// A long number shrinks to fit its circle.
+pub fn number_size(text: Str, radius: F64) -> F64 {
+  min(1.05 * radius, 1.7 * radius / width_of(text))
+}
+
 fn circle(center: Point, radius: F64, entry: Entry) -> Html {
-  (size, room) = (1.05 * radius, 1.7 * radius)
+  room = 2.0 * radius
   number: Html = match entry {
     :blank => ""
-    :given(text) => label(text, center, size, room, ink, "bold")
-    :found(text) => label(text, center, size, room, answer_ink)
+    :given(text) => label(text, center, number_size(text, radius), room, ink, "bold")
+    :found(text) => label(text, center, number_size(text, radius), room, answer_ink)
   }
 
   fill = if entry is :given(_) { "#ffe9a8" } else { "#ffffff" }

@@ -4,7 +4,7 @@ import vectors { vec2 }
 import ./figure { Figure }
 import ./geometry { Point, distance }
 import ./marks { Mark }
-import ./mistake { Mistake, mistake }
+import ./mistake { mistake }
 import ./outline { Outline, line_width }
 import ./stretch { Stretch, stretches_of }
 
@@ -17,10 +17,6 @@ pub data Lettering { letters: List<Letter>, size: F64 }
 pub fn Letter.center(self, size: F64, outline: Outline) -> Point {
   side = @side else return @anchor
   @anchor + side.scale((size + line_width * outline.radius) / 2.0)
-}
-
-pub fn too_crowded() -> Mistake {
-  mistake("the marks on the lines would be too small to read, so spread the figure out more evenly")
 }
 
 // The letters are as large as they can all be, up to about the size of the numbers.
@@ -39,7 +35,9 @@ pub fn Lettering.of(figure: Figure, outline: Outline, marks: [Mark]) -> Letterin
     size *= 0.9
   }
 
-  fail too_crowded()
+  fail mistake(
+    "the marks on the lines would be too small to read, so spread the figure out more evenly"
+  )
 }
 
 // From the best to the worst: on the line and then beside it, from the middle outward.

@@ -3,7 +3,7 @@ import markup
 import vectors { vec2 }
 import ./drawing { Entry, ink, label, mm, width_of }
 import ./geometry { Bounds, Point }
-import ./lettering { Lettering, too_crowded }
+import ./lettering { Lettering }
 import ./mistake { mistake }
 import ./numbers { Notation }
 import ./outline { Outline }
@@ -50,6 +50,9 @@ const least_radius = 2.0
 const roomy_letter = 2.8
 const least_letter = 2.0
 
+// Numbers need 2 mm too, and this is the least size that's written as that.
+const least_number = 1.995
+
 // Without `chosen`, a page has as many puzzles as leave room to write, up to four.
 pub fn render(design: Design, puzzles: [Puzzle], chosen: PerPage?) -> List<Page> {
   // The lines that are drawn are the lines that were solved.
@@ -57,19 +60,10 @@ pub fn render(design: Design, puzzles: [Puzzle], chosen: PerPage?) -> List<Page>
     design.outline.shows(puzzle.rules.lines) and design.outline.centers.size == puzzle.clues.size
   }
 
+  // One to a page is tried first, so that lowering --per-page is only advised if it would help.
+  design.refuse_if_too_small(puzzles, 1)
   per_page = chosen else design.best_per_page(puzzles)
-  if design.outline.radius * design.smallest_scale(puzzles, per_page) < least_radius {
-    advice = if per_page > 1 { "lower --per-page" } else { "spread the figure out more evenly" }
-    fail mistake("the circles would be too small to write in, so {advice}")
-  }
-
-  if not design.has_letters_of(least_letter, design.smallest_scale(puzzles, 1)) {
-    fail too_crowded()
-  }
-
-  if not design.has_letters_of(least_letter, design.smallest_scale(puzzles, per_page)) {
-    fail mistake("the marks on the lines would be too small to read, so lower --per-page")
-  }
+  if per_page > 1 { design.refuse_if_too_small(puzzles, per_page) }
 
   page_count = puzzles.size.ceil_div(per_page)
   List.filled_by(page_count, index => {
@@ -86,6 +80,30 @@ pub fn render(design: Design, puzzles: [Puzzle], chosen: PerPage?) -> List<Page>
   })
 }
 
+fn Design.refuse_if_too_small(self, puzzles: [Puzzle], per_page: PerPage) {
+  var flaws = List<Text>(), advice = "use shorter ones or a less crowded figure"
+  if not @has_legible_numbers(puzzles, per_page) {
+    flaws.push("the numbers would be too small to read")
+  }
+
+  if @flaw_in_figure(@smallest_scale(puzzles, per_page)) is some(flaw) {
+    flaws.push(flaw)
+    advice = "spread the figure out more evenly"
+  }
+
+  if per_page > 1 { advice = "lower --per-page" }
+  if not flaws.is_empty() { fail mistake("{flaws.join(", and ")}, so {advice}") }
+}
+
+fn Design.flaw_in_figure(self, scale: F64) -> Text? {
+  if @outline.radius * scale < least_radius { return "the circles would be too small to write in" }
+  if not @has_letters_of(least_letter, scale) {
+    return "the marks on the lines would be too small to read"
+  }
+
+  none
+}
+
 fn Design.best_per_page(self, puzzles: [Puzzle]) -> PerPage {
   if puzzles.size > 2 and @is_roomy(puzzles, 4) { return 4 }
   if puzzles.size > 1 and @is_roomy(puzzles, 2) { 2 } else { 1 }
@@ -93,7 +111,22 @@ fn Design.best_per_page(self, puzzles: [Puzzle]) -> PerPage {
 
 fn Design.is_roomy(self, puzzles: [Puzzle], per_page: PerPage) -> Bool {
   scale = @smallest_scale(puzzles, per_page)
-  @outline.radius * scale >= roomy_radius and @has_letters_of(roomy_letter, scale)
+  @outline.radius * scale >= roomy_radius
+    and @has_letters_of(roomy_letter, scale)
+    and @has_legible_numbers(puzzles, per_page)
+}
+
+// A number shrinks to fit its circle, but not in the bank, whose tiles widen instead.
+fn Design.has_legible_numbers(self, puzzles: [Puzzle], per_page: PerPage) -> Bool {
+  frame = @paper.frame(per_page, 0)
+  puzzles.all(puzzle => Side.all.all(side => {
+    area = @area_on(side, puzzle, frame)
+    radius = @outline.radius * drawing.scale_for(@outline, area.high - area.low)
+    @entries(side, puzzle).all(entry => match entry {
+      :blank => true
+      :given(text) | :found(text) => drawing.number_size(text, radius) >= least_number
+    })
+  }))
 }
 
 // This is true of a figure that needs no letters.
@@ -104,8 +137,7 @@ fn Design.has_letters_of(self, size: F64, scale: F64) -> Bool {
 
 fn Design.smallest_scale(self, puzzles: [Puzzle], per_page: PerPage) -> F64 {
   fullest = puzzles.max_by(puzzle => puzzle.bank().size) else panic("a set has a puzzle")
-  frame = @paper.frame(per_page, 0)
-  area = figure_area(frame, @bank_of(fullest, frame).height())
+  area = @area_on(:puzzles, fullest, @paper.frame(per_page, 0))
   drawing.scale_for(@outline, area.high - area.low)
 }
 
@@ -119,7 +151,9 @@ fn Paper.frame(self, per_page: PerPage, slot: Int) -> Bounds {
   Bounds { low, high: low + pitch - gutters }
 }
 
-fn figure_area(frame: Bounds, bank_height: F64) -> Bounds {
+// The part of a card that's left for the figure. A key has no bank.
+fn Design.area_on(self, side: Side, puzzle: Puzzle, frame: Bounds) -> Bounds {
+  bank_height = if side is :puzzles { @bank_of(puzzle, frame).height() } else { 0.0 }
   Bounds {
     low: frame.low + vec2(padding, padding + caption_height),
     high: frame.high - vec2(padding, padding + bank_height),
@@ -166,14 +200,8 @@ fn Design.card(self, side: Side, puzzle: Puzzle, number: Int, frame: Bounds) -> 
     label("Every line adds up to {@written(puzzle.total)}", caption, 4.4, size.x - 26.0, ink),
   ]
 
-  var bank_height = 0.0
-  if side is :puzzles {
-    bank = @bank_of(puzzle, frame)
-    bank_height = bank.height()
-    parts.push(bank.draw(frame))
-  }
-
-  area = figure_area(frame, bank_height)
+  if side is :puzzles { parts.push(@bank_of(puzzle, frame).draw(frame)) }
+  area = @area_on(side, puzzle, frame)
   parts.push(drawing.figure(@outline, @entries(side, puzzle), area, @lettering))
   "<g>\n{parts}</g>\n"
 }

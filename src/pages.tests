@@ -41,7 +41,7 @@ test "a key page has the same puzzles, and both say which set and page they are"
 
 test "circles that are too small to write in are refused" {
   expect rendered("wheel-32", 1, 6) fails Mistake {
-    message: "the circles would be too small to write in, so lower --per-page",
+    message: "the numbers would be too small to read, and the circles would be too small to write in, so lower --per-page",
   }
 }
 
