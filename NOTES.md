@@ -3,9 +3,6 @@
 ## Open questions
 - How much paper between two lines is enough? We ask for a tenth of a line's width, which is about
   0.1 mm where circles are 9 mm across. More would copy better, but would change more of your pages.
-- When `--blank` leaves too few puzzles of your level, would you take harder ones instead? We keep to
-  the level and exit with 1. So a triangle with all three corners blank can't be `easy`, since no side
-  can then be done by subtraction.
 
 ## Rules that must always hold
 1. Every number that I supply is used exactly once: it's either filled in or in the bank.
@@ -18,7 +15,8 @@
 7. Every puzzle has at least one starting number, and at least one blank.
 8. `--replace` takes away none of my old set until all of the new one is written.
 9. However a run ends, it never leaves a page of puzzles without its own key, or pages of two sets.
-10. On a black-and-white copy, a pupil can follow each line to its end, and tell which circles are on it.
+10. On a black-and-white copy, a pupil can follow each line to its end, and tell which circles are
+    on it.
 11. A new set never has an answer that's used in its record, however it's turned or reflected.
 12. Every puzzle that's saved with a record is in that record, however the run ends.
 13. A record only ever gains whole sets, at its end. Runs at the same time share no answer and lose
