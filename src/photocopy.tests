@@ -331,7 +331,7 @@ test "lines and rings that run between two close circles all show" (seed: Int) w
     lines.push([(0, 0), (1, 0)] + own)
   }
 
-  var text = "numbers {numbers_for(lines, edit rng).map(number => "{number}").join(" ")}\n"
+  var text = ""
   for row in describe_walks(lines).lines() {
     text.add(row.replace("line", if rng.chance(0.6) { "ring" } else { "line" }) + "\n")
   }
@@ -342,11 +342,10 @@ test "lines and rings that run between two close circles all show" (seed: Int) w
     if run_command("totals figure --total 0").stderr.contains(" runs through ") { return }
 
     // Two lines always have room for letters of 2 mm, but three may not if the circles are small.
-    options = "--total 5000 -n 1"
-    said = run_command("make figure {options} --level easy --seed 1 -o trial").stderr
+    said = run_command("make figure -n 1 --level easy --seed 1 -o trial").stderr
     if lines.size == 3 and said.contains("the marks on the lines would be too small") { return }
     if lines.size == 3 and said.contains("the circles would be too small to write in") { return }
-    marks = printed_marks(text, options)
+    marks = printed_marks(text, "-n 1")
     expect Set.of(marks).size == marks.size
   })
 }
