@@ -94,16 +94,21 @@ fn best_bow(stretch: Stretch, stretches: [Stretch], outline: Outline) -> Stretch
 }
 
 fn bowed(stretch: Stretch, height: F64, outline: Outline) -> Stretch {
-  var points: List<Point> = [outline.centers[stretch.from]]
+  // A ring's stretch may end at the edges of its circles, and a bow between those would be pinched.
+  var base = stretch.points()
+  last = base.size - 1
+  base[0] = outline.centers[stretch.from]
+  base[last] = outline.centers[stretch.to]
+  whole = stretch.through(base)
+
+  var points: List<Point> = [base[0]]
   for step in 1..32 {
     along = F64(step) / 32.0
-    (point, across) = stretch.point_at(along)
+    (point, across) = whole.point_at(along)
     points.push(point + across.scale(height * outline.radius * 4.0 * along * (1.0 - along)))
   }
 
-  points.push(outline.centers[stretch.to])
-  segments = List.filled_by(points.size - 1, at => Segment { from: points[at], to: points[at + 1] })
-  Stretch { ..stretch, segments }
+  stretch.through(points + [base[last]])
 }
 
 fn nears_a_circle(bow: Stretch, outline: Outline) -> Bool {

@@ -369,3 +369,10 @@ test "three lines that are drawn apart leave room for their letters" with scenar
     expect printed_marks(text, "-n 1") == ["A", "C", "E"]
   })
 }
+
+test "a ring's bow keeps clear of the other ring's letter" with scenarios {
+  lines: List<List<Cell>> = [[(0, 0), (1, 0), (4, 8), (-3, 8)], [(0, 0), (1, 0), (3, 2), (-2, 2)]]
+  scenarios.run(main.main, autostart: false, () => {
+    expect printed_marks(describe_walks(lines).replace("line", "ring"), "-n 1") == ["A", "C"]
+  })
+}

@@ -57,6 +57,12 @@ pub fn Stretch.points(self) -> List<Point> {
   [@segments[0].from] + @segments.map(segment => segment.to)
 }
 
+// The same stretch of the same line, on another course.
+pub fn Stretch.through(self, points: [Point]) -> Stretch {
+  segments = List.filled_by(points.size - 1, at => Segment { from: points[at], to: points[at + 1] })
+  Stretch { ..self, segments }
+}
+
 pub fn Stretch.distance_to(self, point: Point) -> F64 {
   var nearest = F64.infinity()
   for segment in @segments { nearest = min(nearest, segment.distance_to(point)) }
