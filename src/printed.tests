@@ -80,7 +80,7 @@ fn read_card(svg: Str) -> Card {
       }
 
       spots.push(spot)
-    } else if row.starts_with("<rect") and row.contains(`rx="1.5"`) {
+    } else if row.starts_with("<rect") and row.contains(`rx="1.5"`) and row.contains("stroke=") {
       middle = attribute(row, "x") + attribute(row, "width") / 2.0
       bank.push(amount_near(rows[at + 1], middle, attribute(row, "y"), attribute(row, "height")))
     }
