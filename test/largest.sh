@@ -47,6 +47,12 @@ done > bends.txt
 grep -q '7 pieces' err
 test "$(grep -c '>[A-Z]</text>' bends/puzzles-1.svg)" = 189
 
+# A line follows a ring through 80 circles, so it bows aside 79 times, and both get their letters.
+names=$(seq -s ' ' -f c%g 80)
+printf 'around %s radius 9\nring %s\nline %s\n' "$names" "$names" "$names" > hoop.txt
+"$PROGRAM" make hoop.txt -n 1 --level easy --seed 1 -o hoop
+test "$(grep -c '>[A-Z]</text>' hoop/puzzles-1.svg)" = 159
+
 # A large set stays as it was if no file may be as long as a page.
 cp -R all before
 code=0
