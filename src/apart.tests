@@ -1,5 +1,5 @@
 import ./mistake { Mistake }
-import ./samples { figure_of, square }
+import ./testing/samples { figure_of, square }
 
 const rings: [u8] = embed "../examples/rings.txt"
 const close = "circle A at 0 0\ncircle B at 1 0\ncircle C at 0 12\nring A B C\n"

@@ -1,5 +1,5 @@
 import random
-import ./samples { Cell, describe_walks, ends_and_bends, figure_of, random_walk }
+import ./testing/samples { Cell, describe_walks, ends_and_bends, figure_of, random_walk }
 
 fn drawn(description: Str, entries: [Entry]) -> Text {
   area = Bounds { low: vec2(10.0, 10.0), high: vec2(110.0, 132.0) }

@@ -1,5 +1,5 @@
-import ./brute_force { all_answers, random_rules, total_of }
-import ./samples { rules_of }
+import ./testing/brute_force { all_answers, random_rules, total_of }
+import ./testing/samples { rules_of }
 
 test "a triangle's corners follow from the total" {
   derived = eliminating(rules_of("triangle-3"), [3, 4, 5, 0, 1, 2])

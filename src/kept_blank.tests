@@ -1,7 +1,7 @@
 import random
 import vectors { vec2 }
-import ./brute_force { all_answers, random_rules, total_of }
 import ./figure { Circle, Line }
+import ./testing/brute_force { all_answers, random_rules, total_of }
 
 test "blanks are called hopeless only if no answer suits them" (seed: Int, level: Level) {
   rules = random_rules(seed)

@@ -1,6 +1,6 @@
 import random
 import ./mistake { Mistake }
-import ./samples { figure_of, square }
+import ./testing/samples { figure_of, square }
 
 const ample = 500_000_000
 

@@ -1,6 +1,6 @@
 import random
 import ./mistake { Mistake }
-import ./samples { figure_of, square }
+import ./testing/samples { figure_of, square }
 
 test "circles don't touch each other, or the lines that they aren't on" {
   figure = figure_of(each("star-5", "star-16", "wheel-4", "wheel-32", "triangle-12", square(4)))

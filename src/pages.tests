@@ -2,8 +2,8 @@ import ./mistake { Mistake }
 import ./numbers
 import ./plan { Plan }
 import ./puzzle_set { Request }
-import ./samples { figure_of, rules_of }
 import ./symmetry
+import ./testing/samples { figure_of, rules_of }
 import ./totals
 
 fn rendered(name: Str, count: Size, per_page: PerPage? = none, paper: Paper = :a4) -> List<Page> {

@@ -1,5 +1,5 @@
-import ./brute_force { all_answers, random_rules, total_of }
-import ./samples { rules_of, square }
+import ./testing/brute_force { all_answers, random_rules, total_of }
+import ./testing/samples { rules_of, square }
 
 fn allowed(text: Str) -> List<Int> {
   plan = Plan.new(rules_of(text), [])

@@ -1,5 +1,5 @@
-import ./brute_force { all_answers, all_completions, random_rules, total_of }
-import ./samples { rules_of }
+import ./testing/brute_force { all_answers, all_completions, random_rules, total_of }
+import ./testing/samples { rules_of }
 
 const star_answer: List<Int> = [2, 10, 8, 5, 11, 6, 9, 7, 4, 3, 12, 1]
 

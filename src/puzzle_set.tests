@@ -1,5 +1,5 @@
-import ./brute_force { all_answers, all_completions, total_of }
-import ./samples { figure_of, rules_of }
+import ./testing/brute_force { all_answers, all_completions, total_of }
+import ./testing/samples { figure_of, rules_of }
 import ./totals
 
 fn set_of(

@@ -1,5 +1,5 @@
 import ./plan { Plan }
-import ./samples { subject_of }
+import ./testing/samples { subject_of }
 
 fn complaint(text: Str) -> Text {
   _ = parse(text) catch e { return e.message }

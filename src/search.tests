@@ -1,6 +1,6 @@
-import ./brute_force { all_answers, random_rules, total_of }
-import ./samples { figure_of, rules_of, square }
 import ./symmetry
+import ./testing/brute_force { all_answers, random_rules, total_of }
+import ./testing/samples { figure_of, rules_of, square }
 
 fn answers_of(plan: Plan, total: Int) -> List<List<Int>> {
   var rng = random.new(total), effort = Int.max_value(), found = Set<List<Int>>()

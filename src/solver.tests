@@ -1,6 +1,6 @@
 import random
-import ./brute_force { all_answers, random_rules, total_of }
-import ./samples { rules_of }
+import ./testing/brute_force { all_answers, random_rules, total_of }
+import ./testing/samples { rules_of }
 
 fn is_settled(rules: Rules, answer: [Int], board: [Int?], told: Int?, patience: Size) -> Bool {
   var left = patience

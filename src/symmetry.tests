@@ -3,7 +3,7 @@ import ./figure { Circle, Line }
 import ./geometry { on_dial }
 import ./mistake { Mistake }
 import ./placement
-import ./samples { figure_of, square }
+import ./testing/samples { figure_of, square }
 
 fn count_of(text: Str) -> Int { find_all(figure_of(text)).size }
 

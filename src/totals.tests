@@ -1,7 +1,7 @@
-import ./brute_force { all_answers, answer_counts, larger_rules, random_rules, total_of }
 import ./numbers
-import ./samples { figure_of, rules_of, square }
 import ./symmetry
+import ./testing/brute_force { all_answers, answer_counts, larger_rules, random_rules, total_of }
+import ./testing/samples { figure_of, rules_of, square }
 
 fn surveyed(plan: Plan, enough: Size, effort: Int) -> Text {
   report(survey(plan, candidates(plan), enough, effort), numbers.parse("1", 1).notation)

@@ -2,10 +2,10 @@
 // picture alone, by the slow model.
 import random
 import server/scenarios { CommandResult, read_file, run_command, write_file }
-import ./brute_force { all_answers, all_completions, total_of }
-import ./main
-import ./rules { Rules }
-import ./samples { figure_of }
+import ../main
+import ../rules { Rules }
+import ../testing/brute_force { all_answers, all_completions, total_of }
+import ../testing/samples { figure_of }
 
 // Numbers are read as counts of 600ths, which is exact for every fraction and decimal used here.
 const one = 600
@@ -174,7 +174,7 @@ test "every page keeps every rule, for stars, fractions and decimals too" with s
   })
 }
 
-const rings: [u8] = embed "../examples/rings.txt"
+const rings: [u8] = embed "../../examples/rings.txt"
 
 test "round rings are printed through their own circles, and no others" with scenarios {
   scenarios.run(main.main, autostart: false, () => {

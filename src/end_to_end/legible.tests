@@ -2,7 +2,7 @@
 import random
 import server/scenarios { read_file, run_command }
 import ./printed { attribute }
-import ./recorded { expect_refusal, with_tool }
+import ./record_option { expect_refusal, with_tool }
 
 const twelfths = "make triangle-8 --numbers '1/12-21/12 by 1/12' --record class.txt"
 const too_many = "magic: the numbers would be too small to read, so lower --per-page\n"

@@ -1,6 +1,6 @@
 // A slow and obvious model of the spec, which shares no code with the program's searches.
 import random
-import ./rules { Rules }
+import ../rules { Rules }
 
 // Tries every order of the numbers, and keeps those whose lines all have one total.
 pub fn all_answers(rules: Rules) -> List<List<Int>> {

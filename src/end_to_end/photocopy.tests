@@ -2,10 +2,10 @@
 import random
 import vectors { vec2 }
 import server/scenarios { read_file, run_command, write_file }
-import ./geometry { Point, distance }
-import ./main
+import ../geometry { Point, distance }
+import ../main
+import ../testing/samples { Cell, describe_walks, ends_and_bends, random_walk }
 import ./printed { attribute, between, measure }
-import ./samples { Cell, describe_walks, ends_and_bends, random_walk }
 
 // A circle of the figure, or the room that a letter takes up.
 type Patch { center: Point, radius: F64 }

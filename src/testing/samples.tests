@@ -1,10 +1,10 @@
 // Figures that several modules' tests use.
 import random
-import ./description
-import ./figure { Figure }
-import ./presets
-import ./rules { Rules }
-import ./subject { Subject }
+import ../description
+import ../figure { Figure }
+import ../presets
+import ../rules { Rules }
+import ../subject { Subject }
 
 // Takes a ready-made figure's name, or a description.
 pub fn figure_of(text: Str) -> Figure { description.parse(presets.describe(text) else text).figure }
