@@ -1,7 +1,6 @@
 import ./mistake { Mistake }
-import ./testing/samples { figure_of, square }
+import ./testing/samples { figure_of, magic_rings, square }
 
-const rings: [u8] = embed "../examples/rings.txt"
 const close = "circle A at 0 0\ncircle B at 1 0\ncircle C at 0 12\nring A B C\n"
 
 fn drawn_apart(description: Str) -> Outline {
@@ -15,7 +14,7 @@ test "an outline whose lines all show isn't changed, even if they're close" {
     "wheel-32",
     "triangle-12",
     square(4),
-    rings.utf8_lossy(),
+    magic_rings,
     "around A B radius 1\nline A B\nline B A\nline A B",
     "around A B C D E F G H radius 1\nring A B C D E F G H\nline A B",
   ]

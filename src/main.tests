@@ -5,8 +5,7 @@ import server/scenarios {
 }
 
 import ./geometry { on_dial }
-
-fn with_tool(scene: fn()) { scenarios.run(main, autostart: false, scene) }
+import ./testing/tool { with_tool }
 
 test "--help prints the usage" with scenarios {
   with_tool(() => { expect run_command("--help").stdout.contains("usage") })

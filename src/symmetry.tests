@@ -3,7 +3,7 @@ import ./figure { Circle, Line }
 import ./geometry { on_dial }
 import ./mistake { Mistake }
 import ./placement
-import ./testing/samples { figure_of, square }
+import ./testing/samples { Cell, figure_of, magic_rings, square }
 
 fn count_of(text: Str) -> Int { find_all(figure_of(text)).size }
 
@@ -60,8 +60,6 @@ test "a star whose tips are rounded to graph paper keeps its symmetries, if it's
   if is_star { expect count_of(text) == 2 * points }
 }
 
-const rings: [u8] = embed "../examples/rings.txt"
-
 // This is the promise that README.md makes about sketches.
 test "a sketch with the same layout, and each circle within a sixteenth of the width, is safe" (
   seed: Int,
@@ -73,7 +71,7 @@ test "a sketch with the same layout, and each circle within a sixteenth of the w
     "wheel-{4 + 2 * rng.below(15)}",
     "triangle-{3 + rng.below(10)}",
     square(3 + rng.below(3)),
-    rings.utf8_lossy(),
+    magic_rings,
   ]
   neat = figure_of(rng.choice(names) else panic("there are some"))
   centers = neat.centers()
@@ -245,8 +243,7 @@ test "symmetries survive a move, a turn, a stretch and a slant" (
   expect find_all(figure).size == count
 }
 
-// A point of square or triangular graph paper, on which distances are exact.
-type Cell = (Int, Int)
+// Square or triangular graph paper, on which distances are exact.
 type Grid = squares | triangles
 
 fn Grid.squared_gap(self, a: Cell, b: Cell) -> Int {

@@ -1,6 +1,6 @@
 // Runs the real main with --blank, on a simulated machine.
 import server/scenarios { CommandResult, read_file, run_command, write_file }
-import ./record_option { expect_refusal, with_tool }
+import ../testing/tool { expect_refusal, with_tool }
 
 test "make prints its usual line" with scenarios {
   with_tool(() => {

@@ -1,8 +1,8 @@
 // Runs the real main with long numbers, which have to shrink to fit their circles.
 import random
 import server/scenarios { read_file, run_command }
+import ../testing/tool { expect_refusal, with_tool }
 import ./printed { attribute }
-import ./record_option { expect_refusal, with_tool }
 
 const twelfths = "make triangle-8 --numbers '1/12-21/12 by 1/12' --record class.txt"
 const too_many = "magic: the numbers would be too small to read, so lower --per-page\n"

@@ -3,8 +3,8 @@ import random
 import vectors { vec2 }
 import server/scenarios { read_file, run_command, write_file }
 import ../geometry { Point, distance }
-import ../main
 import ../testing/samples { Cell, describe_walks, ends_and_bends, random_walk }
+import ../testing/tool { read_saved, with_tool }
 import ./printed { attribute, between, measure }
 
 // A circle of the figure, or the room that a letter takes up.
@@ -120,7 +120,7 @@ fn printed_marks(description: Str, options: Str) -> List<Text> {
   expect run_command("make figure {options} --level easy --seed 1 -o out").exit_code == 0
   var readings = List<List<Text>>()
   for side in ["puzzles", "key"] {
-    svg = read_file("out/{side}-1.svg") else panic("the page wasn't saved")
+    svg = read_saved("out/{side}-1.svg")
     parts = svg.split_text("<g>").list()
     for card in parts[1..] {
       expect shows_every_stretch(card)
@@ -193,7 +193,7 @@ test "a figure has marks that tell its lines apart, unless it's plain" (seed: In
 
   if lines.is_empty() { return }
   numbers = numbers_for(lines, edit rng).map(number => "{number}").join(" ")
-  scenarios.run(main.main, autostart: false, () => {
+  with_tool(() => {
     marks = printed_marks("numbers {numbers}\n{describe_walks(lines)}", "--total 5000 -n 1")
     expect marks.is_empty() == is_plain(lines)
     for line, mark in marks {
@@ -223,7 +223,7 @@ test "marks can be read on curves and in tight places, however many puzzles ther
     ("around {rim} radius 9\ncircle hub at 0 0\n{spokes}", 8),
   )
   count = each(1, 2, 4)
-  scenarios.run(main.main, autostart: false, () => {
+  with_tool(() => {
     expect Set.of(printed_marks(copy description, "-n {count}")).size == line_count
   })
 }
@@ -241,7 +241,7 @@ fn side_by_side(count: Int, height: Int) -> Text {
 
 test "a page has fewer puzzles if that's what the letters need, unless it's told otherwise"
     with scenarios {
-  scenarios.run(main.main, autostart: false, () => {
+  with_tool(() => {
     expect printed_marks(side_by_side(4, 3), "-n 4").size == 4
     expect read_file("out/puzzles-4.svg") is not none
     expect run_command("make figure -n 4 --per-page 4 -o four").stderr.contains("lower --per-page")
@@ -255,7 +255,7 @@ test "a page has fewer puzzles if that's what the letters need, unless it's told
 }
 
 test "a figure with no room for letters that can be read isn't printed" with scenarios {
-  scenarios.run(main.main, autostart: false, () => {
+  with_tool(() => {
     write_file("figure", side_by_side(5, 8))
     ran = run_command("make figure -n 1 -o out")
     expect ran.exit_code == 2 and ran.stderr.contains("marks on the lines would be too small")
@@ -266,7 +266,7 @@ test "a figure with no room for letters that can be read isn't printed" with sce
 
 test "a round ring that's described twice has one set of letters" with scenarios {
   rings = "around A B C D radius 2 turned 20\nring A B C D\nring B C D A\n"
-  scenarios.run(main.main, autostart: false, () => {
+  with_tool(() => {
     write_file("figure", rings + "around E F G radius 1\nline E F G A")
     expect run_command("make figure -n 1 -o out").exit_code == 0
     expect read_file("out/key-1.svg")?.count(">A</text>") == 4
@@ -286,14 +286,14 @@ test "a --per-page that would make the letters too small is refused" with scenar
 
   // The letters are 3.09 mm with one puzzle to a page, and would be 1.56 mm with two.
   per_page = each(1, 2, 4, 6)
-  scenarios.run(main.main, autostart: false, () => {
+  with_tool(() => {
     write_file("cube.txt", cube)
     ran = run_command("make cube.txt -n 3 --seed 1 --per-page {per_page} -o out")
     if per_page > 1 {
       expect ran.exit_code == 2 and ran.stdout == "" and read_file("out/key-1.svg") is none
       expect ran.stderr.contains("too small to read, so lower --per-page")
     } else {
-      svg = read_file("out/puzzles-1.svg") else panic("the page wasn't saved")
+      svg = read_saved("out/puzzles-1.svg")
       letters = svg.lines().filter(row => row.ends_with(">A</text>"))
       expect letters.size > 0 and letters.all(row => attribute(row, "font-size") >= 2.0)
     }
@@ -310,12 +310,12 @@ const hoop = """
   """
 
 test "a round ring doesn't hide the end of a line" with scenarios {
-  scenarios.run(main.main, autostart: false, () => {
+  with_tool(() => {
     write_file("hoop.txt", hoop)
     expect run_command("make hoop.txt -n 1 --seed 1 -o out").stdout
       == "Saved set 1 in out: 1 puzzle on 1 page, with keys\n"
     for side in ["puzzles", "key"] {
-      svg = read_file("out/{side}-1.svg") else panic("the page wasn't saved")
+      svg = read_saved("out/{side}-1.svg")
       expect shows_every_stretch(svg)
       expect read_marks(svg) == ["A", "C"]
     }
@@ -336,7 +336,7 @@ test "lines and rings that run between two close circles all show" (seed: Int) w
     text.add(row.replace("line", if rng.chance(0.6) { "ring" } else { "line" }) + "\n")
   }
 
-  scenarios.run(main.main, autostart: false, () => {
+  with_tool(() => {
     // A ring that can't be round may run through another's circle, and then isn't a figure at all.
     write_file("figure", text)
     if run_command("totals figure --total 0").stderr.contains(" runs through ") { return }
@@ -353,9 +353,7 @@ test "lines and rings that run between two close circles all show" (seed: Int) w
 test "a short line isn't hidden by the lines that cross it" with scenarios {
   places = ["A at 0 0", "B at 1 0", "C at -0.17 6", "D at 1.03 -6", "E at 1.17 6", "F at -0.03 -6"]
   text = places.map(place => "circle {place}\n").join("") + "line A B\nline C D\nline E F"
-  scenarios.run(main.main, autostart: false, () => {
-    expect printed_marks(text, "-n 1") == ["A", "C", "E"]
-  })
+  with_tool(() => { expect printed_marks(text, "-n 1") == ["A", "C", "E"] })
 }
 
 test "three lines that are drawn apart leave room for their letters" with scenarios {
@@ -365,14 +363,12 @@ test "three lines that are drawn apart leave room for their letters" with scenar
     [(0, 0), (1, 0), (4, 8), (-3, 8)],
   ]
   text = describe_walks(lines).replace("line 0,0 1,0 4,8", "ring 0,0 1,0 4,8")
-  scenarios.run(main.main, autostart: false, () => {
-    expect printed_marks(text, "-n 1") == ["A", "C", "E"]
-  })
+  with_tool(() => { expect printed_marks(text, "-n 1") == ["A", "C", "E"] })
 }
 
 test "a ring's bow keeps clear of the other ring's letter" with scenarios {
   lines: List<List<Cell>> = [[(0, 0), (1, 0), (4, 8), (-3, 8)], [(0, 0), (1, 0), (3, 2), (-2, 2)]]
-  scenarios.run(main.main, autostart: false, () => {
+  with_tool(() => {
     expect printed_marks(describe_walks(lines).replace("line", "ring"), "-n 1") == ["A", "C"]
   })
 }

@@ -1,11 +1,11 @@
 // Reads the saved pages back as a pupil would see them, and checks the spec's rules from the
 // picture alone, by the slow model.
 import random
-import server/scenarios { CommandResult, read_file, run_command, write_file }
-import ../main
+import server/scenarios { CommandResult, run_command, write_file }
 import ../rules { Rules }
 import ../testing/brute_force { all_answers, all_completions, total_of }
-import ../testing/samples { figure_of }
+import ../testing/samples { figure_of, magic_rings }
+import ../testing/tool { read_saved, with_tool }
 
 // Numbers are read as counts of 600ths, which is exact for every fraction and decimal used here.
 const one = 600
@@ -98,8 +98,7 @@ fn read_cards(side: Str, count: Int, per_page: Int) -> List<Card> {
   pages = count.ceil_div(per_page)
   var cards = List<Card>()
   for page in 1..=pages {
-    svg = read_file("out/{side}-{page.zero_pad(if pages < 10 { 1 } else { 2 })}.svg")
-      else panic("the page wasn't saved")
+    svg = read_saved("out/{side}-{page.zero_pad(if pages < 10 { 1 } else { 2 })}.svg")
     cards.append(svg.split_text("<g>").list()[1..].map(card => read_card(card)))
     expect svg.contains(" page {page} of {pages}<") and cards.size == min(page * per_page, count)
   }
@@ -149,7 +148,7 @@ fn expect_fair_pages(numbers: [Int], count: Int, per_page: Int) -> List<Card> {
 test "the printed pages of ready-made figures keep every rule" with scenarios {
   (figure, numbers, count) = each(("wheel-6", "-3..3", 6), ("triangle-3", "-3..2", 4))
   level = each("easy", "medium", "hard")
-  scenarios.run(main.main, autostart: false, () => {
+  with_tool(() => {
     command = "make {figure} --numbers {numbers} -n {count} --level {level} --per-page 6 -o out"
     expect run_command(command).exit_code == 0
     _ = expect_fair_pages(run_of(-3 * one, if count == 6 { 7 } else { 6 }), count, 6)
@@ -166,7 +165,7 @@ test "every page keeps every rule, for stars, fractions and decimals too" with s
     ("triangle-4", "9.5-11.5 by 0.25", run_of(19 * one / 2, 9, one / 4), 7, 6),
   )
   level = each("easy", "medium", "hard")
-  scenarios.run(main.main, autostart: false, () => {
+  with_tool(() => {
     options = "-n {count} --level {level} --per-page {per_page} -o out"
     expect run_command("make {figure} --numbers '{written}' {options}").exit_code == 0
     drawn = expect_fair_pages(numbers, count, per_page)[0].lines
@@ -174,11 +173,9 @@ test "every page keeps every rule, for stars, fractions and decimals too" with s
   })
 }
 
-const rings: [u8] = embed "../../examples/rings.txt"
-
 test "round rings are printed through their own circles, and no others" with scenarios {
-  scenarios.run(main.main, autostart: false, () => {
-    write_file("rings", rings)
+  with_tool(() => {
+    write_file("rings", magic_rings)
     expect run_command("make rings -n 2 --per-page 1 -o out").exit_code == 0
     expect expect_fair_pages(run_of(one, 18), 2, 1)[0].lines.map(line => line.size) == [6; 6]
   })
@@ -203,7 +200,7 @@ test "a figure of any shape is printed fairly, or refused with a reason" (seed: 
   }
 
   numbers = run_of(one, count)
-  scenarios.run(main.main, autostart: false, () => {
+  with_tool(() => {
     write_file("figure", text)
     make = "make figure -n 2 --level hard -o out --per-page"
     var per_page = 2, ran = run_command("{make} 2")
@@ -238,12 +235,12 @@ const hooks = """
 
 test "three lines that bend at a hub have letters, so a copy doesn't look like a wheel"
     with scenarios {
-  scenarios.run(main.main, autostart: false, () => {
+  with_tool(() => {
     write_file("hooks.txt", hooks)
     expect run_command("make hooks.txt --seed 1 -n 1 -o out")
       == CommandResult { stdout: "Saved set 1 in out: 1 puzzle on 1 page, with keys\n" }
     for side in ["puzzles", "key"] {
-      svg = read_file("out/{side}-1.svg") else panic("the page wasn't saved")
+      svg = read_saved("out/{side}-1.svg")
       expect ["A", "C", "E"].all(mark => svg.count(">{mark}</text>") == 2)
       expect svg.contains("Follow the marks")
     }
@@ -254,7 +251,7 @@ test "ten weeks of stars repeat no answer, and the record has each puzzle as it 
     with scenarios {
   set_time_limit(120s)
   numbers = run_of(one, 12)
-  scenarios.run(main.main, autostart: false, () => {
+  with_tool(() => {
     var keys = List<Card>()
     for week in 1..=10 {
       said = run_command("make star-6 --level easy --record class.txt -o out --replace").stdout
@@ -262,7 +259,7 @@ test "ten weeks of stars repeat no answer, and the record has each puzzle as it 
       keys.append(read_cards("key", 4, 4))
     }
 
-    text = read_file("class.txt") else panic("the record wasn't saved")
+    text = read_saved("class.txt")
     rows = text.lines().filter_map(row => row.strip_prefix("puzzle "))
     expect rows.size == 40
     for index, key in keys {
@@ -283,7 +280,7 @@ test "the circles that --blank names are empty in every puzzle, and the pages ke
     ("star-6", "dip3 tip1 dip3", "hard"),
   )
   circles = figure_of(figure).circles
-  scenarios.run(main.main, autostart: false, () => {
+  with_tool(() => {
     options = "-n 7 --level {level} --per-page 6 -o out"
     expect run_command("make {figure} --blank '{names}' {options}").exit_code == 0
     for puzzle in expect_fair_pages(run_of(one, circles.size), 7, 6) {

@@ -2,17 +2,7 @@
 import server/scenarios {
   CommandResult, check_concurrent, main_host, read_file, run_command, write_file,
 }
-import ../main
-
-pub fn with_tool(scene: fn()) { scenarios.run(main.main, autostart: false, scene) }
-
-// The command has to fail with these words, and change no file or folder.
-pub fn expect_refusal(command: Str, exit_code: u8, words: Str) {
-  before = main_host().edit_disk(disk => (copy disk.files, copy disk.folders))
-  ran = run_command(command)
-  expect ran.stderr.contains(words) and ran.exit_code == exit_code and ran.stdout == ""
-  expect main_host().edit_disk(disk => disk.files == before.0 and disk.folders == before.1)
-}
+import ../testing/tool { expect_refusal, with_tool }
 
 const tuesday_club = """
   # Tuesday club

@@ -13,6 +13,9 @@ pub fn subject_of(text: Str, numbers: Text? = none) -> Subject {
   Subject.new(description.parse(presets.describe(text) else text), numbers)
 }
 
+// Three round rings, with three lines across them.
+pub const magic_rings: Str = embed "../../examples/rings.txt"
+
 // The usual magic square, whose answers are well known.
 pub fn square(side: Int) -> Text {
   var text = ""
@@ -32,6 +35,7 @@ pub fn rules_of(text: Str) -> Rules {
   figure.rules(List.filled_by(figure.circles.size, index => index + 1))
 }
 
+// A point of graph paper.
 pub type Cell = (Int, Int)
 
 // A line that steps from circle to circle on a grid of five by five.
