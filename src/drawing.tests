@@ -1,5 +1,6 @@
 import random
 import ./testing/samples { Cell, describe_walks, ends_and_bends, figure_of, random_walk }
+import ./testing/shapes { shapes_in }
 
 fn drawn(description: Str, entries: [Entry]) -> Text {
   area = Bounds { low: vec2(10.0, 10.0), high: vec2(110.0, 132.0) }
@@ -41,7 +42,7 @@ const bold_widths: List<Int> = [
 // Chinese and Japanese ones are.
 fn printed_width(title: Str) -> F64 {
   svg = label(title, vec2(0.0, 0.0), 9.0, 186.0, ink, "bold").text()
-  size = (svg.cut_text(`font-size="`).1 else "").cut('"').0.to_float() else panic("it has a size")
+  size = shapes_in(svg).labels[0].size
   thousandths = title.char_list().sum(char => bold_widths.get(Int(char) - 32) else 1000)
 
   // The size is rounded to a hundredth.
@@ -68,9 +69,7 @@ test "two lines that meet end to end in a row have different colors, so they don
 
 fn strokes_of(description: Str) -> List<Text> {
   svg = drawn(description, figure_of(description).circles.map(_ => Entry.blank))
-  svg.lines()
-    .filter(row => row.starts_with("<polyline"))
-    .map(row => row.cut_text("stroke=").1 else "")
+  shapes_in(svg).polylines.map(line => line.color)
 }
 
 test "two V's that meet at their points have different colors, so they don't look like an X" {

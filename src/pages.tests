@@ -4,6 +4,7 @@ import ./plan { Plan }
 import ./puzzle_set { Request }
 import ./symmetry
 import ./testing/samples { figure_of, rules_of }
+import ./testing/shapes { cards_on }
 import ./totals
 
 fn rendered(name: Str, count: Size, per_page: PerPage? = none, paper: Paper = :a4) -> List<Page> {
@@ -23,18 +24,18 @@ fn rendered(name: Str, count: Size, per_page: PerPage? = none, paper: Paper = :a
   render(design, set.puzzles, per_page)
 }
 
-fn cards_on(pages: [Page]) -> List<Int> { pages.map(page => page.puzzles.count("<g>")) }
+fn card_counts(pages: [Page]) -> List<Int> { pages.map(page => cards_on(page.puzzles).size) }
 
 test "a page has as many puzzles as leave room to write" {
-  expect cards_on(rendered("star-6", 6)) == [4, 2]
-  expect cards_on(rendered("star-6", 7, 6)) == [6, 1]
-  expect cards_on(rendered("wheel-32", 2)) == [1, 1]
+  expect card_counts(rendered("star-6", 6)) == [4, 2]
+  expect card_counts(rendered("star-6", 7, 6)) == [6, 1]
+  expect card_counts(rendered("wheel-32", 2)) == [1, 1]
 }
 
 test "a key page has the same puzzles, and both say which set and page they are" {
   page = rendered("star-6", 6, paper: :letter)[1]
   for svg in [page.puzzles, page.key] {
-    expect svg.count("<g>") == 2 and svg.contains(">Set 1 · page 2 of 2<")
+    expect cards_on(svg).size == 2 and svg.contains(">Set 1 · page 2 of 2<")
     expect svg.contains(`width="215.9mm" height="279.4mm"`) and svg.contains(">Tom &amp; Jo")
   }
 }

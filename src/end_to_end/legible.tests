@@ -1,8 +1,8 @@
 // Runs the real main with long numbers, which have to shrink to fit their circles.
 import random
 import server/scenarios { read_file, run_command }
+import ../testing/shapes { cards_on }
 import ../testing/tool { expect_refusal, with_tool }
-import ./printed { attribute }
 
 const twelfths = "make triangle-8 --numbers '1/12-21/12 by 1/12' --record class.txt"
 const too_many = "magic: the numbers would be too small to read, so lower --per-page\n"
@@ -32,8 +32,7 @@ fn smallest_print(folder: Str) -> F64 {
   for side in ["puzzles", "key"] {
     for page in 1..10 {
       svg = read_file("{folder}/{side}-{page}.svg") else break
-      texts = (svg.cut_text("<g>").1 else "").lines().filter(row => row.starts_with("<text"))
-      sizes.append(texts.map(row => attribute(row, "font-size")))
+      for card in cards_on(svg) { sizes.append(card.labels.map(label => label.size)) }
     }
   }
 

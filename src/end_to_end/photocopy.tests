@@ -4,20 +4,15 @@ import vectors { vec2 }
 import server/scenarios { read_file, run_command, write_file }
 import ../geometry { Point, distance }
 import ../testing/samples { Cell, describe_walks, ends_and_bends, random_walk }
+import ../testing/shapes { Circle, Shapes, cards_on, shapes_in }
 import ../testing/tool { read_saved, with_tool }
-import ./printed { attribute, between, measure }
 
 // A circle of the figure, or the room that a letter takes up.
 type Patch { center: Point, radius: F64 }
 type Letter { mark: Text, patch: Patch }
 
 // Points along a line, a tenth of a millimeter apart or less.
-fn ink_of(polyline: Str) -> List<Point> {
-  corners = between(polyline, "points=\"", "\"").words().map(pair => {
-    (x, y) = pair.cut(',')
-    vec2(measure(x), measure(y else ""))
-  })
-
+fn ink_of(corners: [Point]) -> List<Point> {
   var ink: List<Point> = [corners[0]]
   for at in 1..corners.size {
     steps = 1 + (10.0 * distance(corners[at - 1], corners[at])).to_int_clamped(0, 10_000)
@@ -34,7 +29,7 @@ fn gap_to(ink: [Point], point: Point) -> F64 {
 }
 
 // The parts of a line that show between the circles. A ring may start halfway along one.
-fn stretches_of(ink: [Point], circles: [Patch]) -> List<List<Point>> {
+fn stretches_of(ink: [Point], circles: [Circle]) -> List<List<Point>> {
   var parts: List<List<Point>> = [[]]
   for dot in ink {
     if circles.all(circle => distance(dot, circle.center) > circle.radius) {
@@ -48,19 +43,12 @@ fn stretches_of(ink: [Point], circles: [Patch]) -> List<List<Point>> {
   parts.filter(part => not part.is_empty())
 }
 
-fn circles_on(card: Str) -> List<Patch> {
-  card.lines().filter(row => row.starts_with("<circle") and row.contains("stroke=")).map(row => {
-    Patch { center: vec2(attribute(row, "cx"), attribute(row, "cy")), radius: attribute(row, "r") }
-  })
-}
-
 // Whether some of every stretch has paper between it and all the other lines.
-fn shows_every_stretch(card: Str) -> Bool {
-  polylines = card.lines().filter(row => row.starts_with("<polyline"))
-  (inks, width) = (polylines.map(row => ink_of(row)), attribute(polylines[0], "stroke-width"))
+fn shows_every_stretch(card: Shapes) -> Bool {
+  (inks, width) = (card.polylines.map(line => ink_of(line.points)), card.polylines[0].width)
   for line, ink in inks {
     others = inks[..line] + inks[line + 1..]
-    for stretch in stretches_of(ink, circles_on(card)) {
+    for stretch in stretches_of(ink, card.circles) {
       if not stretch.any(dot => others.all(other => gap_to(other, dot) > width)) { return false }
     }
   }
@@ -68,25 +56,22 @@ fn shows_every_stretch(card: Str) -> Bool {
   true
 }
 
-// Returns each line's mark, or nothing if the card has no letters. A letter has to be large enough
-// to read, clear of everything else, and plainly on one line or beside it.
-fn read_marks(card: Str) -> List<Text> {
-  circles = circles_on(card)
-  var letters = List<Letter>(), inks = List<List<Point>>()
-  for row in card.lines() {
-    if row.starts_with("<polyline") { inks.push(ink_of(row)) }
-    if row.starts_with("<text") and between(row, ">", "<").bytes is ['A'..='Z'] {
-      size = attribute(row, "font-size")
-      expect size >= 2.0
-      center = vec2(attribute(row, "x"), attribute(row, "y") - 0.36 * size)
-      letters.push(Letter {
-        mark: between(row, ">", "<"),
-        patch: Patch { center, radius: size / 2.0 },
-      })
-    }
-  }
+// A letter has to be large enough to read.
+fn letters_on(card: Shapes) -> List<Letter> {
+  card.labels.filter(label => label.text.bytes is ['A'..='Z']).map(label => {
+    expect label.size >= 2.0
+    center = label.at - vec2(0.0, 0.36 * label.size)
+    Letter { mark: label.text, patch: Patch { center, radius: label.size / 2.0 } }
+  })
+}
 
+// Returns each line's mark, or nothing if the card has no letters. A letter has to be clear of
+// everything else, and plainly on one line or beside it.
+fn read_marks(card: Shapes) -> List<Text> {
+  letters = letters_on(card)
   if letters.is_empty() { return [] }
+  circles = card.circles.map(circle => Patch { center: circle.center, radius: circle.radius })
+  inks = card.polylines.map(line => ink_of(line.points))
   var owned = List.filled(inks.size, List<Letter>())
   for index, letter in letters {
     Patch { center, radius } = letter.patch
@@ -102,7 +87,7 @@ fn read_marks(card: Str) -> List<Text> {
   }
 
   for line, ink in inks {
-    for stretch in stretches_of(ink, circles) {
+    for stretch in stretches_of(ink, card.circles) {
       expect owned[line].any(letter => {
         gap_to(stretch, letter.patch.center) < gap_to(ink, letter.patch.center) + 0.1
       })
@@ -121,13 +106,13 @@ fn printed_marks(description: Str, options: Str) -> List<Text> {
   var readings = List<List<Text>>()
   for side in ["puzzles", "key"] {
     svg = read_saved("out/{side}-1.svg")
-    parts = svg.split_text("<g>").list()
-    for card in parts[1..] {
+    for card in cards_on(svg) {
       expect shows_every_stretch(card)
       readings.push(read_marks(card))
     }
 
-    expect parts[0].contains("Follow the marks") == not readings[0].is_empty()
+    (heading, _) = svg.cut_text("<g>")
+    expect heading.contains("Follow the marks") == not readings[0].is_empty()
   }
 
   expect readings.all(marks => marks == readings[0])
@@ -294,8 +279,8 @@ test "a --per-page that would make the letters too small is refused" with scenar
       expect ran.stderr.contains("too small to read, so lower --per-page")
     } else {
       svg = read_saved("out/puzzles-1.svg")
-      letters = svg.lines().filter(row => row.ends_with(">A</text>"))
-      expect letters.size > 0 and letters.all(row => attribute(row, "font-size") >= 2.0)
+      letters = shapes_in(svg).labels.filter(label => label.text == "A")
+      expect letters.size > 0 and letters.all(letter => letter.size >= 2.0)
     }
   })
 }
@@ -315,9 +300,9 @@ test "a round ring doesn't hide the end of a line" with scenarios {
     expect run_command("make hoop.txt -n 1 --seed 1 -o out").stdout
       == "Saved set 1 in out: 1 puzzle on 1 page, with keys\n"
     for side in ["puzzles", "key"] {
-      svg = read_saved("out/{side}-1.svg")
-      expect shows_every_stretch(svg)
-      expect read_marks(svg) == ["A", "C"]
+      page = shapes_in(read_saved("out/{side}-1.svg"))
+      expect shows_every_stretch(page)
+      expect read_marks(page) == ["A", "C"]
     }
   })
 }

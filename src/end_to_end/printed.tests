@@ -1,25 +1,20 @@
 // Reads the saved pages back as a pupil would see them, and checks the spec's rules from the
 // picture alone, by the slow model.
 import random
+import vectors { vec2 }
 import server/scenarios { CommandResult, run_command, write_file }
+import ../geometry { Point, distance }
 import ../rules { Rules }
 import ../testing/brute_force { all_answers, all_completions, total_of }
 import ../testing/samples { figure_of, magic_rings }
+import ../testing/shapes { Circle, Label, Polyline, Shapes, cards_on }
 import ../testing/tool { read_saved, with_tool }
 
 // Numbers are read as counts of 600ths, which is exact for every fraction and decimal used here.
 const one = 600
 
-type Spot { x: F64, y: F64, radius: F64, is_shaded: Bool, number: Int? = none }
+type Spot { center: Point, is_shaded: Bool, number: Int? }
 type Card { label: Int, total: Int, spots: List<Spot>, lines: List<List<Size>>, bank: List<Int> }
-
-pub fn between(text: Str, start: Str, end: Str) -> Str {
-  (_, some(rest)) = text.cut_text(start) else panic("there's no {start}")
-  rest.cut_text(end).0
-}
-
-pub fn measure(text: Str) -> F64 { text.to_float() else panic("it isn't a length") }
-pub fn attribute(row: Str, name: Str) -> F64 { measure(between(row, " {name}=\"", "\"")) }
 
 fn whole(text: Str) -> Int {
   text.replace("−", "-").to_int() else panic("it isn't a number")
@@ -40,58 +35,38 @@ fn run_of(first: Int, count: Size, step: Int = one) -> List<Int> {
   List.filled_by(count, at => first + at * step)
 }
 
-// The number in a row of text, which has to be written at this place.
-fn amount_near(row: Str, x: F64, y: F64, reach: F64) -> Int {
-  expect (attribute(row, "x") - x).hypot(attribute(row, "y") - y) < reach
-  amount(between(row, ">", "<"))
+// The label's number, which has to be written at this place.
+fn amount_near(label: Label, place: Point, reach: F64) -> Int {
+  expect distance(label.at, place) < reach
+  amount(label.text)
 }
 
-fn passes_through(polyline: Str, spot: Spot) -> Bool {
-  points = between(polyline, "points=\"", "\"").words().map(pair => {
-    (x, y) = pair.cut(',')
-    (measure(x) - spot.x, measure(y else "") - spot.y)
-  })
-
-  for at in 1..points.size {
-    ((x0, y0), (x1, y1)) = (points[at - 1], points[at])
+fn passes_through(polyline: Polyline, circle: Circle) -> Bool {
+  for at in 1..polyline.points.size {
     for step in 0..=100 {
-      along = F64(step) / 100.0
-      if (x0 + along * (x1 - x0)).hypot(y0 + along * (y1 - y0)) < spot.radius { return true }
+      dot = polyline.points[at - 1].mix(polyline.points[at], F64(step) / 100.0)
+      if distance(dot, circle.center) < circle.radius { return true }
     }
   }
 
   false
 }
 
-fn read_card(svg: Str) -> Card {
-  rows = svg.lines()
-  var spots = List<Spot>(), bank = List<Int>()
-  for at, row in rows {
-    if row.starts_with("<circle") and row.contains("stroke=") {
-      var spot = Spot {
-        x: attribute(row, "cx"),
-        y: attribute(row, "cy"),
-        radius: attribute(row, "r"),
-        is_shaded: not row.contains(`fill="#ffffff"`),
-      }
+fn read_card(card: Shapes) -> Card {
+  spots = card.circles.map(circle => Spot {
+    center: circle.center,
+    is_shaded: circle.fill != "#ffffff",
+    number: circle.label.map(label => amount_near(label, circle.center, circle.radius / 2.0)),
+  })
 
-      if rows[at + 1].starts_with("<text") {
-        spot.number = amount_near(rows[at + 1], spot.x, spot.y, spot.radius / 2.0)
-      }
-
-      spots.push(spot)
-    } else if row.starts_with("<rect") and row.contains(`rx="1.5"`) and row.contains("stroke=") {
-      middle = attribute(row, "x") + attribute(row, "width") / 2.0
-      bank.push(amount_near(rows[at + 1], middle, attribute(row, "y"), attribute(row, "height")))
-    }
-  }
+  bank = card.tiles.map(tile => {
+    amount_near(tile.label, tile.corner + vec2(tile.size.x / 2.0, 0.0), tile.size.y)
+  })
 
   circles: List<Size> = List.filled_by(spots.size, circle => circle)
-  lines = rows
-    .filter(row => row.starts_with("<polyline"))
-    .map(row => circles.filter(circle => passes_through(row, spots[circle])))
-  label = whole(between(between(svg, "<text", "/text>"), ">", "<"))
-  Card { label, total: amount(between(svg, "adds up to ", "<")), spots, lines, bank }
+  lines = card.polylines.map(line => circles.filter(at => passes_through(line, card.circles[at])))
+  totals = card.labels.filter_map(label => label.text.strip_prefix("Every line adds up to "))
+  Card { label: whole(card.labels[0].text), total: amount(totals[0]), spots, lines, bank }
 }
 
 fn read_cards(side: Str, count: Int, per_page: Int) -> List<Card> {
@@ -99,7 +74,7 @@ fn read_cards(side: Str, count: Int, per_page: Int) -> List<Card> {
   var cards = List<Card>()
   for page in 1..=pages {
     svg = read_saved("out/{side}-{page.zero_pad(if pages < 10 { 1 } else { 2 })}.svg")
-    cards.append(svg.split_text("<g>").list()[1..].map(card => read_card(card)))
+    cards.append(cards_on(svg).map(card => read_card(card)))
     expect svg.contains(" page {page} of {pages}<") and cards.size == min(page * per_page, count)
   }
 
@@ -109,7 +84,7 @@ fn read_cards(side: Str, count: Int, per_page: Int) -> List<Card> {
 fn Card.gap(self, a: Int, b: Int) -> F64 {
   from = @spots.first_where(spot => spot.number == a) else panic("a number is missing")
   to = @spots.first_where(spot => spot.number == b) else panic("a number is missing")
-  (from.x - to.x).hypot(from.y - to.y)
+  distance(from.center, to.center)
 }
 
 fn Card.sets_of_numbers(self) -> Set<List<Int>> {
@@ -264,8 +239,8 @@ test "ten weeks of stars repeat no answer, and the record has each puzzle as it 
     expect rows.size == 40
     for index, key in keys {
       expect keys[..index].all(earlier => not is_congruent(earlier, key, numbers))
-      written =
-        rows[index].words().map(word => (some(amount(between(word, "=", "*"))), word.has('*')))
+      values = rows[index].words().filter_map(word => word.cut('=').1)
+      written = values.map(value => (some(amount(value.trim_suffix("*"))), value.has('*')))
       expect written == key.spots.map(spot => (spot.number, spot.is_shaded))
     }
   })
