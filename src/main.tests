@@ -26,6 +26,14 @@ test "describe prints a ready-made figure" with scenarios {
       line C c1 A
 
       """
+    expect run_command("describe wheel-4").stdout == """
+      title Magic Wheel
+      numbers 1-5
+      around rim1 rim2 rim3 rim4 radius 10
+      line rim1 hub rim3
+      line rim2 hub rim4
+
+      """
     expect run_command("describe star-4") == refusal(2, "a ready-made star has 5 to 16 points")
   })
 }

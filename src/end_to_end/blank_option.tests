@@ -73,6 +73,11 @@ test "a shortage that the blanks cause says so" with scenarios {
 
     hard = "{make} 'A B C a1 b1 c1' --level hard --record class.txt --replace"
     expect_refusal("{hard} -n 13", 1, "with --blank, the figure has only 12 answers, as other")
+    expect_refusal(
+      "{hard} --total 20 -n 5 --seed 1",
+      1,
+      "magic: with --blank, the figure has only 4 answers with a total of 20, as other puzzles would be too hard for the level or have several completions, so lower --count, or name fewer circles\n",
+    )
     expect run_command("{hard} -n 11").exit_code == 0
     expect_refusal("{hard} -n 2", 1, "with --blank, the figure has only 1 answer left, as other")
   })
@@ -85,6 +90,11 @@ test "blanks that no answer could suit are refused with the reason, even on a la
     make = "make --record class.txt -o out"
     expect_refusal("{make} triangle-3 --blank 'A B C a1 b1 c1'", 1, "needs a starting number")
     expect_refusal("{make} triangle-12 --blank 'a7 B a2'", 1, "a2 and a7 are on just the same")
+    expect_refusal(
+      "{make} wheel-8 --blank rim5 --blank rim1",
+      1,
+      "rim1 and rim5 are on just the same lines",
+    )
     expect_refusal("{make} wheel-32 --blank 'rim1 rim17'", 1, "rim1 and rim17 are on just the same")
     expect_refusal("{make} triangle-12 --blank 'A B C' --level easy", 1, "done by subtraction")
   })

@@ -10,6 +10,13 @@ const too_many = "magic: the numbers would be too small to read, so lower --per-
 const too_long =
   "magic: the numbers would be too small to read, so use shorter ones or a less crowded figure\n"
 
+test "a page has fewer puzzles if that's what the numbers need" with scenarios {
+  with_tool(() => {
+    said = run_command("{twelfths} --seed 1 -o out").stdout
+    expect said.starts_with("Saved set 1 in out: 4 puzzles on 2 pages, with keys\n")
+  })
+}
+
 test "a --per-page that would make the numbers too small is refused, even with --again"
     with scenarios {
   with_tool(() => {

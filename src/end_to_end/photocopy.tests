@@ -1,7 +1,7 @@
 // Reads saved pages as a pupil would see a black-and-white copy, in which all lines look alike.
 import random
 import vectors { vec2 }
-import server/scenarios { read_file, run_command, write_file }
+import server/scenarios { CommandResult, read_file, run_command, write_file }
 import ../geometry { Point, distance }
 import ../testing/samples { Cell, describe_walks, ends_and_bends, random_walk }
 import ../testing/shapes { Circle, Shapes, cards_on, shapes_in }
@@ -355,5 +355,33 @@ test "a ring's bow keeps clear of the other ring's letter" with scenarios {
   lines: List<List<Cell>> = [[(0, 0), (1, 0), (4, 8), (-3, 8)], [(0, 0), (1, 0), (3, 2), (-2, 2)]]
   with_tool(() => {
     expect printed_marks(describe_walks(lines).replace("line", "ring"), "-n 1") == ["A", "C"]
+  })
+}
+
+// The two lines share the way from D to E, and the ring would hide the first between B and A.
+const two_bows = """
+  circle A at 0 0
+  circle B at 1 0
+  circle C at 0 6
+  circle D at 7 0
+  circle E at 4 0
+  circle F at 7 3
+  circle G at 7 6
+  line D E B A
+  ring A B C
+  line E D F G
+  """
+
+test "one figure can have a line that bows for another line, and one that bows for a ring"
+    with scenarios {
+  with_tool(() => {
+    write_file("bows.txt", two_bows)
+    expect run_command("make bows.txt -n 1 --seed 1 -o out") == CommandResult {
+      stdout: "Saved set 1 in out: 1 puzzle on 1 page, with keys\n",
+      stderr: "magic: warning: the figure has rings, and 1 symmetry was found, so place it exactly if you meant more\n",
+    }
+
+    page = shapes_in(read_saved("out/puzzles-1.svg"))
+    expect shows_every_stretch(page) and read_marks(page) == ["A", "C", "E"]
   })
 }

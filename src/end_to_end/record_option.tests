@@ -113,6 +113,20 @@ test "make takes what's left, and adds its set after all the earlier text" with 
   })
 }
 
+test "a shortage of one total says how many of its answers are left" with scenarios {
+  with_tool(() => {
+    write_file(
+      "class.txt",
+      "set 1 easy\npuzzle rim1=2* rim2=3* rim3=4* rim4=7 rim5=6 rim6=5 hub=1*\n",
+    )
+    expect_refusal(
+      "make wheel-6 --record class.txt --total 10 -n 4 --seed 2 -o out",
+      1,
+      "magic: the figure has only 3 answers left with a total of 10, so lower --count\n",
+    )
+  })
+}
+
 test "a record whose rows end in a lone carriage return is read, and kept as it is" with scenarios {
   text = "# Tuesday club\rset 1 medium\rpuzzle rim1=2* rim2=4 rim3=5 rim4=3* hub=1\r"
     + "puzzle rim1=4* rim2=1* rim3=2 rim4=5 hub=3\r"
