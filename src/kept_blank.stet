@@ -1,7 +1,7 @@
 // The circles that a teacher names with --blank.
 import ./figure { Figure }
 import ./mistake { mistake }
-import ./puzzle { Level }
+import ./puzzle { Demand }
 
 // No puzzle can have these blanks, whatever its answer is.
 pub data Hopeless { message: Text }
@@ -29,9 +29,10 @@ pub fn circles_named(figure: Figure, names: [Text]) -> List<Size> {
 
 // The search would pass over every answer in these cases. But it couldn't say why, and on a large
 // figure it would spend all of its effort and then ask for more.
-pub fn refuse_if_hopeless(figure: Figure, blank: [Size], level: Level) {
-  claim if blank.is_empty() { succeeds }
+pub fn refuse_if_hopeless(figure: Figure, demand: Demand) {
+  claim if demand.blank.is_empty() { succeeds }
 
+  Demand { level, blank } = demand
   if blank.is_empty() { return }
   if blank.size == figure.circles.size {
     fail Hopeless { message: "a puzzle needs a starting number, so leave a circle out of --blank" }

@@ -3,7 +3,7 @@ import vectors { vec2 }
 import ./figure { Circle, Line }
 import ./testing/brute_force { all_answers, random_rules, total_of }
 
-test "blanks are called hopeless only if no answer suits them" (seed: Int, level: Level) {
+test "blanks are called hopeless only if no answer suits them" (seed: Int, level: puzzle.Level) {
   rules = random_rules(seed)
   circles: List<Size> = List.filled_by(rules.numbers.size, circle => circle)
   drawn = Figure {
@@ -12,11 +12,11 @@ test "blanks are called hopeless only if no answer suits them" (seed: Int, level
   }
 
   var rng = random.new(seed), effort = 0
-  blank = rng.sample(circles, rng.below(circles.size + 1))
-  refuse_if_hopeless(drawn, blank, level) catch _ {
+  demand = Demand { level, blank: rng.sample(circles, rng.below(circles.size + 1)) }
+  refuse_if_hopeless(drawn, demand) catch _ {
     for answer in all_answers(rules) {
       total = total_of(rules, answer)
-      expect not puzzle.Demand { level, blank }.suits(rules, answer, total, edit effort)
+      expect not demand.suits(rules, answer, total, edit effort)
     }
   }
 }

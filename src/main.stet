@@ -10,7 +10,7 @@ import ./mistake { Mistake, mistake }
 import ./pages { Design, Paper, PerPage }
 import ./plan { Plan }
 import ./presets
-import ./puzzle { Level }
+import ./puzzle { Demand, Level }
 import ./puzzle_set { PuzzleSet, Request, TooFew }
 import ./record { Record }
 import ./record_file { Addition, Outdated }
@@ -175,19 +175,19 @@ fn make_new(subject: Subject, line_marks: List<Mark>?, options: MakeOptions) {
     seed: choose_seed(options.seed, earlier),
     totals: subject.totals_to_try(Plan.new(subject.rules, []), options.total),
     count: options.count else 4,
-    level: options.level else default_level,
+    demand: Demand { level: options.level else default_level, blank },
     effort: options.effort * effort_unit,
-    blank,
   }
 
-  kept_blank.refuse_if_hopeless(subject.figure, request.blank, request.level)
+  kept_blank.refuse_if_hopeless(subject.figure, request.demand)
   set = earlier.new_set(subject, request)
   addition = file.map(found => Addition {
     file: found,
-    rows: record.write_set(subject, request.seed, request.level, set.puzzles),
+    rows: record.write_set(subject, request.seed, request.demand.level, set.puzzles),
   })
 
-  var said = save_set(subject, line_marks, set, request.seed, request.level, options, addition)
+  var said =
+    save_set(subject, line_marks, set, request.seed, request.demand.level, options, addition)
   if options.record is some(named) {
     answers = (earlier.used_count(subject) + set.puzzles.size).with_noun("answer", "answers")
     said.add("{named.text()} now has {answers} for this figure\n")

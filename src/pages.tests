@@ -1,6 +1,7 @@
 import ./mistake { Mistake }
 import ./numbers
 import ./plan { Plan }
+import ./puzzle { Demand }
 import ./puzzle_set { Request }
 import ./symmetry
 import ./testing/samples { figure_of, rules_of }
@@ -10,7 +11,8 @@ import ./totals
 fn rendered(name: Str, count: Size, per_page: PerPage? = none, paper: Paper = :a4) -> List<Page> {
   (figure, rules) = (figure_of(name), rules_of(name))
   choices = totals.candidates(Plan.new(rules, []))
-  request = Request { totals: choices, count, level: :easy, seed: 1, effort: 100_000_000 }
+  demand = Demand { level: :easy }
+  request = Request { totals: choices, count, demand, seed: 1, effort: 100_000_000 }
   set = puzzle_set.make(rules, symmetry.find_all(figure), request)
   notation = numbers.parse("1", 1).notation
   design = Design {

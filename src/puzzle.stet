@@ -14,6 +14,9 @@ pub table Level | wrong_guesses: Size {
 // What's asked of a puzzle. Unless it has some circles to keep blank, any answer will do.
 pub data Demand { level: Level, blank: List<Size> = [] }
 
+// For a search that wants every answer. With no blanks, the level makes no difference to it.
+pub const no_demand = Demand { level: :hard }
+
 // A circle stays filled if it would take more wrong guesses than this to rule out other totals.
 const patience_for_other_totals = 3000
 

@@ -1,7 +1,7 @@
 // Gathers puzzles whose answers are all different, however they're turned or reflected.
 import random
 import ./plan { Plan }
-import ./puzzle { Demand, Level, Puzzle, leaves_blank }
+import ./puzzle { Demand, Puzzle, leaves_blank }
 import ./rules { Rules, has_answer, is_answer }
 import ./search { Answers }
 import ./symmetry { Symmetry, are_symmetries_of }
@@ -82,15 +82,8 @@ fn is_moved_by(move: [Size], a: [Int], b: [Int]) -> Bool {
   true
 }
 
-// `effort` is how long to look for each new answer. No puzzle starts with a `blank` circle filled.
-pub data Request {
-  totals: List<Int>,
-  count: Size,
-  level: Level,
-  seed: Int,
-  effort: Int,
-  blank: List<Size> = [],
-}
+// `effort` is how long to look for each new answer.
+pub data Request { totals: List<Int>, count: Size, demand: Demand, seed: Int, effort: Int }
 
 // If it's certain, there are no more different answers than were found, besides any that are used,
 // and any that were passed over since they make no fair puzzle with the request's blanks.
@@ -112,10 +105,10 @@ pub fn make(
   }
 
   claim if succeeds {
-    every each in result.puzzles { leaves_blank(each.clues, request.blank) }
+    every each in result.puzzles { leaves_blank(each.clues, request.demand.blank) }
   }
 
-  claim if fails TooFew { some_are_unfair: true, .. } { not request.blank.is_empty() }
+  claim if fails TooFew { some_are_unfair: true, .. } { not request.demand.blank.is_empty() }
   claim if fails TooFew {
     found: 0,
     is_certain: true,
@@ -141,7 +134,7 @@ pub fn make(
 
   // With the symmetries, the plan would always put the small numbers in the same places.
   plan = Plan.new(rules, [])
-  demand = Demand { level: request.level, blank: request.blank }
+  demand = request.demand
   var set = PuzzleSet.new(rules, symmetries), taken = used
   var rng = random.new(request.seed), open = request.totals
   rng.shuffle(edit open)

@@ -8,17 +8,16 @@ fn set_of(
   seed: Int = 1,
   effort: Int = 100_000_000,
   used: Answers = Set(),
-  level: Level = :easy,
+  level: puzzle.Level = :easy,
   blank: [Size] = [],
 ) -> PuzzleSet {
   rules = rules_of(name)
   request = Request {
     totals: totals.candidates(Plan.new(rules, [])),
     count,
-    level,
+    demand: Demand { level, blank },
     seed,
     effort,
-    blank,
   }
 
   make(rules, symmetry.find_all(figure_of(name)), request, used)

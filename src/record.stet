@@ -146,7 +146,7 @@ pub fn Record.used_count(self, subject: Subject) -> Int {
 pub fn Record.new_set(self, subject: Subject, request: Request) -> PuzzleSet {
   claim if succeeds { result.rules == subject.rules }
   claim if succeeds {
-    every each in result.puzzles { leaves_blank(each.clues, request.blank) }
+    every each in result.puzzles { leaves_blank(each.clues, request.demand.blank) }
   }
 
   // No new answer is that of a row that fits, however it's turned or reflected.

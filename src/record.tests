@@ -1,4 +1,5 @@
 import ./plan { Plan }
+import ./puzzle { Demand }
 import ./testing/samples { subject_of }
 
 fn complaint(text: Str) -> Text {
@@ -100,7 +101,8 @@ test "a set is read back as it was written, whatever its names and numbers" {
   )
   level = each(Level.all)
   totals = subject.totals_to_try(Plan.new(subject.rules, []), none)
-  set = empty().new_set(subject, Request { totals, count: 3, level, seed: 7, effort: 1_000_000 })
+  request = Request { totals, count: 3, demand: Demand { level }, seed: 7, effort: 1_000_000 }
+  set = empty().new_set(subject, request)
   record = parse(write_set(subject, 7, level, set.puzzles))
   expect record.earlier_set(7, subject, 1) == (set, level) and record.used_count(subject) == 3
 }

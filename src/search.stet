@@ -7,7 +7,7 @@ import ./equations { Equation, is_multiple, weight_changed, weighted_sum }
 import ./plan {
   Check, Plan, Step, are_checks_for, is_check_for, is_kept_by, still_blank, weight_in,
 }
-import ./puzzle { Demand }
+import ./puzzle { Demand, no_demand }
 import ./rules { Rules, is_answer }
 
 // Only `exhausted` means that the search has met every answer. `sifted` means that it got to the
@@ -51,13 +51,13 @@ fn run(
   edit effort: Int,
   edit met: Answers,
   enough: Int,
-  demand: Demand? = none,
+  demand: Demand = no_demand,
 ) -> Ending {
   claim only_gains_answers(met, old met, plan.rules, total)
   claim if result is :exhausted { has_every_answer(met, plan, total) }
   claim if result is not :satisfied(_) and (old met).size < enough { met.size < enough }
   claim if result is :satisfied(last) and (old met).size < enough { not (old met).has(last) }
-  claim if result is :sifted { demand is some(asked) and not asked.blank.is_empty() }
+  claim if result is :sifted { not demand.blank.is_empty() }
 
   if not plan.allows(total) { return :exhausted }
   var search = Search {
@@ -93,13 +93,13 @@ pub fn take_turn(
   edit effort: Int,
   edit met: Answers,
   enough: Int,
-  demand: Demand? = none,
+  demand: Demand = no_demand,
 ) -> Ending {
   claim only_gains_answers(met, old met, plan.rules, total)
   claim if result is :exhausted { has_every_answer(met, plan, total) }
   claim if result is not :satisfied(_) and (old met).size < enough { met.size < enough }
   claim if result is :satisfied(last) and (old met).size < enough { not (old met).has(last) }
-  claim if result is :sifted { demand is some(asked) and not asked.blank.is_empty() }
+  claim if result is :sifted { not demand.blank.is_empty() }
 
   var allowance = min(turn, effort)
   effort -= allowance
@@ -115,13 +115,13 @@ fn Search.fill_from(
   edit effort: Int,
   edit met: Answers,
   enough: Int,
-  demand: Demand?,
+  demand: Demand,
 ) -> Ending {
   claim @is_back_at(old self, depth)
   claim only_gains_answers(met, old met, @plan.rules, @total)
   claim if result is not :satisfied(_) and (old met).size < enough { met.size < enough }
   claim if result is :satisfied(last) and (old met).size < enough { not (old met).has(last) }
-  claim if result is :sifted { demand is some(asked) and not asked.blank.is_empty() }
+  claim if result is :sifted { not demand.blank.is_empty() }
   claim if result is :exhausted {
     every answer: List<Int> {
       if (old self).leads_to(depth, answer) { met.has(answer) }
@@ -132,9 +132,7 @@ fn Search.fill_from(
   step = plan.steps.get(depth) else {
     if not plan.rules.accepts(@arrangement, @total) { panic("the search found a wrong answer") }
     if not met.has(@arrangement) {
-      if demand is some(asked) and not asked.suits(plan.rules, @arrangement, @total, edit effort) {
-        return :sifted
-      }
+      if not demand.suits(plan.rules, @arrangement, @total, edit effort) { return :sifted }
 
       met.add(@arrangement)
     }
