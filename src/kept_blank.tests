@@ -11,12 +11,12 @@ test "blanks are called hopeless only if no answer suits them" (seed: Int, level
     lines: rules.lines.map(line => Line { circles: line, is_ring: false }),
   }
 
-  var rng = random.new(seed), effort = 0
+  var rng = random.new(seed)
   demand = Demand { level, blank: rng.sample(circles, rng.below(circles.size + 1)) }
   refuse_if_hopeless(drawn, demand) catch _ {
     for answer in all_answers(rules) {
       total = total_of(rules, answer)
-      expect not demand.suits(rules, answer, total, edit effort)
+      expect not demand.judge(rules, answer, total).is_fair
     }
   }
 }

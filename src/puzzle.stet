@@ -49,27 +49,30 @@ pub spec fn leaves_blank(clues: [Int?], circles: [Size]) -> Bool {
   }
 }
 
-// Whether the answer makes a fair puzzle with just the demanded circles blank. Finding that out
-// spends some of the `effort`.
-pub fn Demand.suits(self, rules: Rules, answer: [Int], total: Int, edit effort: Int) -> Bool {
+// Whether a puzzle is fair, and how much of a search's effort it took to find that out.
+pub data Verdict { is_fair: Bool, cost: Int }
+
+// Whether the answer makes a fair puzzle with just the demanded circles blank.
+pub fn Demand.judge(self, rules: Rules, answer: [Int], total: Int) -> Verdict {
   require answer.size == rules.numbers.size
-  claim if @blank.is_empty() { result and effort == old effort }
-  claim if result {
+  claim if @blank.is_empty() { result.is_fair and result.cost == 0 }
+  claim if result.is_fair {
     has_no_other_completion(rules, all_but(@blank, answer), answer)
   }
 
-  claim if result { all_but(@blank, answer).count(clue => clue is not none) >= 1 }
+  claim if result.is_fair { all_but(@blank, answer).count(clue => clue is not none) >= 1 }
 
-  if @blank.is_empty() { return true }
+  if @blank.is_empty() { return Verdict { is_fair: true, cost: 0 } }
   clues = all_but(@blank, answer)
-  clues.any(clue => clue is not none) and is_fair(rules, answer, total, clues, @level, edit effort)
+  if not clues.any(clue => clue is not none) { return Verdict { is_fair: false, cost: 0 } }
+  judge_clues(rules, answer, total, clues, @level)
 }
 
 fn all_but(blank: [Size], answer: [Int]) -> List<Int?> {
   List.filled_by(answer.size, circle => if blank.has(circle) { none } else { some(answer[circle]) })
 }
 
-// The answer has to suit the demand.
+// The demand has to judge the answer fair.
 pub fn Puzzle.new(
   rules: Rules,
   answer: [Int],
@@ -81,8 +84,7 @@ pub fn Puzzle.new(
   claim result.rules == rules and result.answer == answer and result.total == total
   claim leaves_blank(result.clues, demand.blank)
 
-  var uncounted = 0
-  if not demand.suits(rules, answer, total, edit uncounted) {
+  if not demand.judge(rules, answer, total).is_fair {
     panic("the answer makes no fair puzzle with these blanks")
   }
 
@@ -182,41 +184,32 @@ fn Puzzle.blank_if_fair(edit self, circle: Size, level: Level) {
   if @clues[circle] is none or @clue_count() == 1 { return }
   var fewer = @clues
   fewer[circle] = none
-  var uncounted = 0  // The effort only limits the search for answers.
-  if is_fair(@rules, @answer, @total, fewer, level, edit uncounted) { @clues = fewer }
+  if judge_clues(@rules, @answer, @total, fewer, level).is_fair { @clues = fewer }
 }
 
-// Whether a pupil of this level can find the answer, and no total has another completion. The work
-// is taken off `effort`, but isn't cut short by it.
-fn is_fair(
-  rules: Rules,
-  answer: [Int],
-  total: Int,
-  clues: [Int?],
-  level: Level,
-  edit effort: Int,
-) -> Bool {
-  claim if result { has_no_other_completion(rules, clues, answer) }
+// They're fair if a pupil of this level can find the answer, and no total has another completion.
+fn judge_clues(rules: Rules, answer: [Int], total: Int, clues: [Int?], level: Level) -> Verdict {
+  claim if result.is_fair { has_no_other_completion(rules, clues, answer) }
 
-  is_settled(rules, answer, clues, total, level.wrong_guesses * clues.size, edit effort)
-    and is_settled(rules, answer, clues, none, patience_for_other_totals, edit effort)
+  as_pupil = try_solving(rules, answer, clues, total, level.wrong_guesses * clues.size)
+  if not as_pupil.is_fair { return as_pupil }
+  any_total = try_solving(rules, answer, clues, none, patience_for_other_totals)
+  Verdict { is_fair: any_total.is_fair, cost: as_pupil.cost + any_total.cost }
 }
 
-fn is_settled(
+fn try_solving(
   rules: Rules,
   answer: [Int],
   clues: [Int?],
   told: Int?,
   wrong_guesses: Size,
-  edit effort: Int,
-) -> Bool {
-  claim if result and told is none { has_no_other_completion(rules, clues, answer) }
+) -> Verdict {
+  claim if result.is_fair and told is none { has_no_other_completion(rules, clues, answer) }
 
   var patience = wrong_guesses
-  has_no_other = solver.rules_out_others(rules, answer, clues, told, edit patience)
+  is_fair = solver.rules_out_others(rules, answer, clues, told, edit patience)
   guesses = clues.count(clue => clue is none) + wrong_guesses - patience
-  effort -= guesses * clues.size * clues.size / looks_per_effort
-  has_no_other
+  Verdict { is_fair, cost: guesses * clues.size * clues.size / looks_per_effort }
 }
 
 pub fn Puzzle.clue_count(self) -> Int { @clues.count(clue => clue is not none) }

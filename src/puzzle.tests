@@ -75,7 +75,7 @@ test "chosen circles stay blank, and are refused just if they make the puzzle un
 ) {
   rules = random_rules(seed)
   answers = all_answers(rules)
-  var rng = random.new(seed), effort = 0
+  var rng = random.new(seed)
   answer = rng.choice(answers) else return
   total = total_of(rules, answer)
   circles: List<Size> = List.filled_by(answer.size, circle => circle)
@@ -84,7 +84,7 @@ test "chosen circles stay blank, and are refused just if they make the puzzle un
   for circle in blank { fullest[circle] = none }
 
   demand = Demand { level, blank }
-  if not demand.suits(rules, answer, total, edit effort) {
+  if not demand.judge(rules, answer, total).is_fair {
     // This many blanks can't take more wrong guesses than the level allows.
     is_within_level = blank.size <= match level {
       :easy => 1

@@ -132,8 +132,9 @@ fn Search.fill_from(
   step = plan.steps.get(depth) else {
     if not plan.rules.accepts(@arrangement, @total) { panic("the search found a wrong answer") }
     if not met.has(@arrangement) {
-      if not demand.suits(plan.rules, @arrangement, @total, edit effort) { return :sifted }
-
+      verdict = demand.judge(plan.rules, @arrangement, @total)
+      effort -= verdict.cost
+      if not verdict.is_fair { return :sifted }
       met.add(@arrangement)
     }
 
