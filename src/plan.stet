@@ -2,13 +2,13 @@
 // depends on the total, so one plan serves every search of a figure.
 part proofs/plan
 
-import ./blanks { Blanks }
 import ./equations { Equation }
 import ./rules { Rules, is_answer, line_total }
+import ./sum_bounds { Unfilled }
 import ./symmetry { Symmetry, carried, is_reordering, is_symmetry }
 
 // An equation that has a step's circle in it, with this weight.
-pub data Check { equation: Size, weight: Int, later: Blanks }
+pub data Check { equation: Size, weight: Int, later: Unfilled }
 
 // The circle's number has to be above the numbers in the earlier circles that `above` lists.
 pub data Step { circle: Size, checks: List<Check>, above: List<Size> }
@@ -50,7 +50,7 @@ pub spec fn has_kept_answer(rules: Rules, steps: [Step], total: Int) -> Bool {
 }
 
 // The weights, with 0 for each circle that's been filled.
-pub spec fn still_blank(weights: [Int], filled: [Size]) -> [Int] {
+pub spec fn still_unfilled(weights: [Int], filled: [Size]) -> [Int] {
   claim result.size == weights.size
   claim every circle, weight in weights {
     result[circle] == if filled.has(circle) { 0 } else { weight }
@@ -78,7 +78,7 @@ pub spec fn is_check_for(check: Check, known: [Equation], order: [Size], depth: 
   0 <= depth < order.size
     and check.equation < known.size
     and known[check.equation].weights.get(order[depth]) == check.weight
-    and check.later.covers(still_blank(known[check.equation].weights, order[..depth + 1]))
+    and check.later.covers(still_unfilled(known[check.equation].weights, order[..depth + 1]))
 }
 
 // A search by this plan meets just one of the answers that these symmetries relate.
@@ -150,15 +150,15 @@ fn lesser_circles(order: [Size], symmetries: [Symmetry]) -> List<List<Size>> {
 fn filling_order(known: [Equation], circles: [Size]) -> List<Size> {
   claim is_permutation(result, circles)
 
-  var blanks = known.map(equation => equation.circle_count())
+  var unfilled = known.map(equation => equation.circle_count())
   var left = copy circles, order = List<Size>()
-  while left.find_min_by(circle => urgency(circle, known, blanks)) is some(next) {
+  while left.find_min_by(circle => urgency(circle, known, unfilled)) is some(next) {
     invariant is_permutation(order + left, circles)
 
     circle = left.remove(next)
     order.push(circle)
     for index, equation in known {
-      if equation.weights[circle] != 0 { blanks[index] -= 1 }
+      if equation.weights[circle] != 0 { unfilled[index] -= 1 }
     }
   }
 
@@ -166,12 +166,12 @@ fn filling_order(known: [Equation], circles: [Size]) -> List<Size> {
 }
 
 // The least is the most urgent.
-fn urgency(circle: Size, known: [Equation], blanks: [Int]) -> (Int, F64) {
+fn urgency(circle: Size, known: [Equation], unfilled: [Int]) -> (Int, F64) {
   var fewest = Int.max_value(), help = 0.0
   for index, equation in known {
     if equation.weights[circle] == 0 { continue }
-    fewest = min(fewest, blanks[index])
-    help += 1.0 / F64(blanks[index] * blanks[index])
+    fewest = min(fewest, unfilled[index])
+    help += 1.0 / F64(unfilled[index] * unfilled[index])
   }
 
   (fewest, -help)
@@ -196,7 +196,7 @@ fn checks_for(known: [Equation], order: [Size], depth: Size, is_filled: [Bool]) 
       equation.weights[other]
     })
 
-    checks.push(Check { equation: index, weight, later: Blanks.of(later) })
+    checks.push(Check { equation: index, weight, later: Unfilled.of(later) })
   }
 
   // The shortest equations rule out the most, so they go first.
@@ -237,8 +237,8 @@ fn can_add_up_to(equation: Equation, target: Int, rules: Rules, total: ProofOnly
   proved require equation.holds_in(rules) and target == equation.target(rules, total)
   claim every answer: List<Int> { result or not is_answer(rules, answer, total) }
 
-  blanks = Blanks.of(equation.weights)
-  (least, most) = blanks.reach(rules.numbers)
+  unfilled = Unfilled.of(equation.weights)
+  (least, most) = unfilled.reach(rules.numbers)
 
-  least <= target <= most and blanks.divides(target)
+  least <= target <= most and unfilled.divides(target)
 }

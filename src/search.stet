@@ -2,13 +2,13 @@
 part proofs/search
 
 import random { Rng }
-import ./blanks { is_drawn_from, rises }
 import ./equations { Equation, is_multiple, weight_changed, weighted_sum }
 import ./plan {
-  Check, Plan, Step, are_checks_for, is_check_for, is_kept_by, still_blank, weight_in,
+  Check, Plan, Step, are_checks_for, is_check_for, is_kept_by, still_unfilled, weight_in,
 }
 import ./puzzle { Demand, no_demand }
 import ./rules { Rules, is_answer }
+import ./sum_bounds { is_drawn_from, rises }
 
 // Only `exhausted` means that the search has met every answer. `sifted` means that it got to the
 // end, but passed some over as unsuitable. `satisfied` has the last that it met.

@@ -17,7 +17,8 @@ spec fn Search.leads_to(self, depth: Int, answer: [Int]) -> Bool {
     })
     and @lacking.size == @plan.equations.size
     and every index, equation in @plan.equations {
-      @lacking[index] == weighted_sum(still_blank(equation.weights, @plan.order[..depth]), answer)
+      @lacking[index]
+        == weighted_sum(still_unfilled(equation.weights, @plan.order[..depth]), answer)
     }
 }
 
@@ -41,10 +42,10 @@ proof fn starts_on_course(search: Search, answer: List<Int>) {
   claim search.leads_to(0, answer)
 
   prove every equation in search.plan.equations {
-    weighted_sum(still_blank(equation.weights, search.plan.order[..0]), answer)
+    weighted_sum(still_unfilled(equation.weights, search.plan.order[..0]), answer)
       == equation.target(search.plan.rules, search.total)
   } by {
-    prove still_blank(equation.weights, search.plan.order[..0]) == equation.weights
+    prove still_unfilled(equation.weights, search.plan.order[..0]) == equation.weights
     prove equation.holds_in(search.plan.rules)
   }
 }
@@ -59,15 +60,15 @@ proof fn ends_at_answer(search: Search, depth: Int, answer: [Int]) {
 proof fn fill_one(plan: Plan, equation: Equation, depth: Int, answer: [Int]) {
   require 0 <= depth < plan.order.size, plan.equations.has(equation), answer.size == plan.order.size
   claim equation.weights.size == answer.size
-    and weighted_sum(still_blank(equation.weights, plan.order[..depth + 1]), answer)
-      == weighted_sum(still_blank(equation.weights, plan.order[..depth]), answer)
+    and weighted_sum(still_unfilled(equation.weights, plan.order[..depth + 1]), answer)
+      == weighted_sum(still_unfilled(equation.weights, plan.order[..depth]), answer)
         - equation.weights[plan.order[depth]] * answer[plan.order[depth]]
 
   prove equation.holds_in(plan.rules) and equation.weights.size == answer.size
 
   weight_changed(
-    still_blank(equation.weights, plan.order[..depth]),
-    still_blank(equation.weights, plan.order[..depth + 1]),
+    still_unfilled(equation.weights, plan.order[..depth]),
+    still_unfilled(equation.weights, plan.order[..depth + 1]),
     plan.order[depth],
     answer,
   )
@@ -108,7 +109,7 @@ proof fn own_number_passes(search: Search, depth: Int, answer: List<Int>) {
   } by {
     prove is_check_for(check, plan.equations, plan.order, depth)
     fill_one(plan, plan.equations[check.equation], depth, answer)
-    later = still_blank(plan.equations[check.equation].weights, plan.order[..depth + 1])
+    later = still_unfilled(plan.equations[check.equation].weights, plan.order[..depth + 1])
     prove search.left_after(check, number) == weighted_sum(later, answer)
     prove rises(search.unused) and is_drawn_from(search.unused, later, answer)
     prove check.later.covers(later)
@@ -145,7 +146,7 @@ proof fn stays_on_course(before: Search, after: Search, depth: Int, at: Int, ans
 
   prove every index, equation in plan.equations {
     after.lacking[index]
-      == weighted_sum(still_blank(equation.weights, plan.order[..depth + 1]), answer)
+      == weighted_sum(still_unfilled(equation.weights, plan.order[..depth + 1]), answer)
   } by {
     fill_one(plan, equation, depth, answer)
     prove equation.weights[plan.order[depth]] == weight_in(plan.steps[depth].checks, index)

@@ -1,6 +1,6 @@
 // The rearrangement inequality: a weighted sum is least when the heaviest weights get the least
 // numbers, and most when they get the greatest.
-part of blanks
+part of sum_bounds
 
 spec fn picked(circles: [Int], values: [Int]) -> [Int] {
   circles.map(circle => values.get(circle) else 0)

@@ -1,11 +1,11 @@
 // What the empty circles of an equation could add up to. The search drops whatever is out of reach,
 // so it would lose answers if these bounds were ever too tight.
-part proofs/blanks
+part proofs/sum_bounds
 
 import ./equations { common_factor, is_multiple, last_weight, weighted_sum, is_linear }
 
 // The weights of the circles that an equation still lacks, as sizes from the largest down.
-pub data Blanks { added: List<Int>, subtracted: List<Int>, common_factor: Int }
+pub data Unfilled { added: List<Int>, subtracted: List<Int>, common_factor: Int }
 
 pub spec fn rises(numbers: [Int]) -> Bool {
   every i in 0..numbers.size {
@@ -20,16 +20,16 @@ pub spec fn is_drawn_from(unused: [Int], weights: [Int], numbers: [Int]) -> Bool
     and every circle, weight in weights { weight == 0 or unused.has(numbers[circle]) }
 }
 
-pub spec fn Blanks.least(self, unused: [Int]) -> Int {
+pub spec fn Unfilled.least(self, unused: [Int]) -> Int {
   weighted_sum(@added, unused) - weighted_sum(@subtracted, unused.reversed())
 }
 
-pub spec fn Blanks.most(self, unused: [Int]) -> Int {
+pub spec fn Unfilled.most(self, unused: [Int]) -> Int {
   weighted_sum(@added, unused.reversed()) - weighted_sum(@subtracted, unused)
 }
 
 // No way of filling circles that have these weights is out of reach.
-pub spec fn Blanks.covers(self, weights: [Int]) -> Bool {
+pub spec fn Unfilled.covers(self, weights: [Int]) -> Bool {
   opaque
   every numbers: List<Int>, unused: List<Int> {
     if rises(unused) and is_drawn_from(unused, weights, numbers) {
@@ -39,13 +39,13 @@ pub spec fn Blanks.covers(self, weights: [Int]) -> Bool {
   }
 }
 
-// There's a weight for each circle of the figure, which is 0 unless it's one of the blanks.
-pub fn Blanks.of(weights: [Int]) -> Blanks {
+// There's a weight for each circle of the figure, which is 0 unless it's unfilled.
+pub fn Unfilled.of(weights: [Int]) -> Unfilled {
   claim result.covers(weights)
 
   opposites = weights.map(weight => -weight)
   (adding, subtracting) = (heaviest_first(weights), heaviest_first(opposites))
-  blanks = Blanks {
+  unfilled = Unfilled {
     added: adding.map(circle => weights[circle]),
     subtracted: subtracting.map(circle => opposites[circle]),
     common_factor: common_factor(weights),
@@ -53,17 +53,17 @@ pub fn Blanks.of(weights: [Int]) -> Blanks {
 
   prove every numbers: List<Int>, unused: List<Int> {
     if rises(unused) and is_drawn_from(unused, weights, numbers) {
-      blanks.least(unused) <= weighted_sum(weights, numbers) <= blanks.most(unused)
-        and is_multiple(weighted_sum(weights, numbers), blanks.common_factor)
+      unfilled.least(unused) <= weighted_sum(weights, numbers) <= unfilled.most(unused)
+        and is_multiple(weighted_sum(weights, numbers), unfilled.common_factor)
     }
   } by {
     positive_part_is_in_reach(adding, weights, numbers, unused)
     positive_part_is_in_reach(subtracting, opposites, numbers, unused)
     splits_by_sign(weights, opposites, numbers)
-    sum_is_multiple(weights, numbers, blanks.common_factor)
+    sum_is_multiple(weights, numbers, unfilled.common_factor)
   }
 
-  blanks
+  unfilled
 }
 
 // The circles whose weights are above 0.
@@ -81,10 +81,10 @@ fn heaviest_first(weights: [Int]) -> List<Int> {
   circles
 }
 
-pub fn Blanks.count(self) -> Int { @added.size + @subtracted.size }
+pub fn Unfilled.count(self) -> Int { @added.size + @subtracted.size }
 
-// The least and the most that the blanks can add up to, from these numbers in rising order.
-pub fn Blanks.reach(self, unused: [Int]) -> (Int, Int) {
+// The least and the most that these circles can add up to, from these numbers in rising order.
+pub fn Unfilled.reach(self, unused: [Int]) -> (Int, Int) {
   claim result.0 == @least(unused) and result.1 == @most(unused)
 
   var least = 0, most = 0
@@ -110,7 +110,7 @@ pub fn Blanks.reach(self, unused: [Int]) -> (Int, Int) {
   (least, most)
 }
 
-pub fn Blanks.divides(self, amount: Int) -> Bool {
+pub fn Unfilled.divides(self, amount: Int) -> Bool {
   claim if is_multiple(amount, @common_factor) { result }
 
   @common_factor <= 1 or amount % @common_factor == 0
