@@ -1,6 +1,7 @@
 import random
+import vectors { vec2 }
 import ./figure { Circle, Line }
-import ./geometry { on_dial }
+import ./geometry { Point, distance, on_dial }
 import ./mistake { Mistake }
 import ./placement
 import ./testing/samples { Cell, figure_of, magic_rings, square }
