@@ -1,5 +1,6 @@
 // Redraws an outline in which a line would be hidden, as by a large ring between two close circles.
 // The constants, heights and clearances here are shares of a circle's radius.
+import ./course { Course, bow_points }
 import ./figure { Figure }
 import ./geometry { Point, Segment, distance }
 import ./mistake { mistake }
@@ -64,7 +65,7 @@ fn clearance(stretch: Stretch, stretches: [Stretch], outline: Outline, enough: F
 fn bow_cramped_lines(figure: Figure, edit outline: Outline) {
   lines: List<Size> = List.filled_by(figure.lines.size, line => line)
   var stretches = stretches_of(figure, outline)
-  for line in lines.sorted_by(each => outline.is_round[each]) {
+  for line in lines.sorted_by(each => outline.courses[each].is_round) {
     var bows = Map<(Size, Size), Stretch>()
     for stretch in stretches {
       if stretch.line == line and clearance(stretch, stretches, outline, enough: roomy) < roomy {
@@ -74,7 +75,6 @@ fn bow_cramped_lines(figure: Figure, edit outline: Outline) {
 
     if bows.size == 0 { continue }
     outline.courses[line] = course_with(bows, line, figure, outline)
-    outline.is_round[line] = false
     stretches = stretches_of(figure, outline)
   }
 }
@@ -100,15 +100,8 @@ fn bowed(stretch: Stretch, height: F64, outline: Outline) -> Stretch {
   base[0] = outline.centers[stretch.from]
   base[last] = outline.centers[stretch.to]
   whole = stretch.through(base)
-
-  var points: List<Point> = [base[0]]
-  for step in 1..32 {
-    along = F64(step) / 32.0
-    (point, across) = whole.point_at(along)
-    points.push(point + across.scale(height * outline.radius * 4.0 * along * (1.0 - along)))
-  }
-
-  stretch.through(points + [base[last]])
+  between = bow_points(height * outline.radius, 32, along => whole.point_at(along))
+  stretch.through([base[0]] + between + [base[last]])
 }
 
 fn nears_a_circle(bow: Stretch, outline: Outline) -> Bool {
@@ -127,10 +120,9 @@ fn course_with(
   line: Size,
   figure: Figure,
   outline: Outline,
-) -> List<Point> {
-  var walk = walk_along(line, figure, outline)
-  if outline.is_round[line] { walk.truncate(figure.lines[line].circles.size) }
-  var course: List<Point> = [outline.centers[walk[0].from]]
+) -> Course {
+  walk = walk_along(line, figure, outline)
+  var points: List<Point> = [outline.centers[walk[0].from]]
   for step in walk {
     drawn = bows.get(step.ends()) else step
     (from, to) = (outline.centers[step.from], outline.centers[step.to])
@@ -140,9 +132,9 @@ fn course_with(
       min(distance(point, from), distance(point, to)) > 1e-6 * outline.radius
     })
 
-    course.append(if drawn.from == step.from { between } else { between.reversed() })
-    course.push(to)
+    points.append(if drawn.from == step.from { between } else { between.reversed() })
+    points.push(to)
   }
 
-  course
+  Course { points }
 }

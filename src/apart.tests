@@ -22,13 +22,17 @@ test "an outline whose lines all show isn't changed, even if they're close" {
   expect drawn_apart(description) == Outline.of(figure_of(description))
 }
 
+fn which_are_round(description: Str) -> List<Bool> {
+  drawn_apart(description).courses.map(course => course.is_round)
+}
+
 test "a ring stays round if a line can bow instead, and of two rings just one bows" {
-  expect drawn_apart(close + "line A B").is_round == [true, false]
-  expect drawn_apart(close + "circle D at 0 -9\nring A B D").is_round == [false, true]
+  expect which_are_round(close + "line A B") == [true, false]
+  expect which_are_round(close + "circle D at 0 -9\nring A B D") == [false, true]
 }
 
 test "a line that doubles back retraces its bow" {
-  course = drawn_apart(close + "circle D at 3 0\nline B A D").courses[1]
+  course = drawn_apart(close + "circle D at 3 0\nline B A D").courses[1].points
   there_and_back = course[..course.size - 1]
   expect there_and_back.size > 3 and there_and_back.reversed() == there_and_back
 }

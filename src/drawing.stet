@@ -70,7 +70,7 @@ fn disc_behind(outline: Outline) -> Disc? {
 
 // All that the picture covers, in the figure's own units.
 fn extent(outline: Outline) -> Bounds {
-  var points = outline.centers + outline.courses.flat_map(course => course)
+  var points = outline.centers + outline.courses.flat_map(course => course.points)
   if disc_behind(outline) is some(disc) {
     corner = vec2(disc.radius, disc.radius)
     points.extend([disc.center - corner, disc.center + corner])
@@ -91,7 +91,7 @@ pub fn scale_for(outline: Outline, space: Point) -> F64 {
 // The lines take the colors in turn, but a line skips the color of one that it would seem to
 // continue.
 fn colors_of(outline: Outline) -> List<Int> {
-  arms = outline.courses.map(course => loose_arms(course, outline.centers, slack: 1e-6))
+  arms = outline.courses.map(course => loose_arms(course.points, outline.centers, slack: 1e-6))
   var colors = List<Int>()
   for index, own in arms {
     var likeness = List.filled(line_colors.size, 0.0)
@@ -130,7 +130,7 @@ pub fn figure(
 
   colors = colors_of(outline)
   for index, course in outline.courses {
-    on_paper = course.map(point => origin + point.times(stretch))
+    on_paper = course.points.map(point => origin + point.times(stretch))
     points = on_paper.map(point => "{mm(point.x)},{mm(point.y)}").join(" ")
     parts.push("""
       <polyline points="{points}" fill="none" stroke="{line_colors[colors[index]]}" stroke-width="{mm(line_width * radius)}" stroke-linejoin="round"/>

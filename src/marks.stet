@@ -25,9 +25,9 @@ const least_corner_degrees = 5.0
 // Returns each line's mark, or none if the figure is plain and so needs no marks.
 pub fn choose(figure: Figure, outline: Outline, effort: Int) -> List<Mark>? {
   slack = least_bend_degrees.to_radians()
-  arms = List.filled_by(figure.lines.size, line => {
-    if outline.is_round[line] { return List<Arm>() }
-    loose_arms(outline.courses[line], outline.centers, slack)
+  arms = outline.courses.map(course => {
+    if course.is_round { return List<Arm>() }
+    loose_arms(course.points, outline.centers, slack)
   })
 
   if is_plain(outline, arms) { return none }
@@ -49,7 +49,7 @@ pub fn choose(figure: Figure, outline: Outline, effort: Int) -> List<Mark>? {
 fn is_plain(outline: Outline, arms: [List<Arm>]) -> Bool {
   in_a_row = 1.0 + least_corner_degrees.to_radians().cos()
   for line, course in outline.courses {
-    if not outline.is_round[line] and not is_straight(course) { return false }
+    if not course.is_round and not is_straight(course.points) { return false }
     if arms[..line].any(other => continuation(arms[line], other) > in_a_row) { return false }
   }
 

@@ -1,15 +1,11 @@
 // Decides the course of each line and the size of the circles, so that the picture can't mislead.
+import ./course { Course, bow_points }
 import ./figure { Figure, Line }
-import ./geometry { Bounds, Point, Segment, circumcenter, distance, on_dial }
+import ./geometry { Bounds, Point, Segment, circumcenter, distance }
 import ./mistake { mistake }
 
-// There's a course for each line, and a curve is a course of many short segments.
-pub data Outline {
-  centers: List<Point>,
-  radius: F64,
-  courses: List<List<Point>>,
-  is_round: List<Bool>,  // Whether each line is drawn as a round ring.
-}
+// There's a course for each line.
+pub data Outline { centers: List<Point>, radius: F64, courses: List<Course> }
 
 // How wide a line is drawn, as a share of a circle's radius.
 pub const line_width = 0.2
@@ -17,13 +13,29 @@ pub const line_width = 0.2
 // A line that comes within this share of the least gap between circles counts as touching one.
 const touching = 0.15
 
+// A circle's radius is at most this share of the least gap between circles, which leaves about a
+// third of the way between any two for their line.
+const radius_per_gap = 0.34
+
+// It's at most this share of the figure's longer side, so that a few circles don't swamp their
+// lines.
+const radius_per_side = 0.11
+
+// And it's at most this share of the way to a line that the circle isn't on, so that paper shows
+// between the two.
+const radius_per_clearance = 0.8
+
+// Lines that join the same two circles are this share of their length apart, at the middle. That's
+// more than a line's width, even where the circles are closest.
+const lane_width = 0.12
+
 // Each line has a course, which runs through the line's own circles and no others.
 pub spec fn Outline.shows(self, lines: [List<Size>]) -> Bool {
   opaque
   @courses.size == lines.size and every index, line in lines {
     every circle, center in @centers {
-      line.has(circle) == any at in 1..@courses[index].size {
-        cuts(@courses[index][at - 1], @courses[index][at], center, @radius)
+      line.has(circle) == any at in 1..@courses[index].points.size {
+        cuts(@courses[index].points[at - 1], @courses[index].points[at], center, @radius)
       }
     }
   }
@@ -40,26 +52,25 @@ pub fn Outline.of(figure: Figure) -> Outline {
 
   centers = figure.centers()
   gap = least_gap(figure)
-  var radius = min(0.34 * gap, 0.11 * Bounds.around(centers).longer_side())
-  var courses = List<List<Point>>(), is_round = List<Bool>(), uses = Map<(Size, Size), Int>()
+  var radius = min(radius_per_gap * gap, radius_per_side * Bounds.around(centers).longer_side())
+  var courses = List<Course>(), uses = Map<(Size, Size), Int>()
   for line in figure.lines {
-    round = round_course(line, centers, gap)
-    is_round.push(round is not none)
-    course = round else straight_course(circles_passed(line, centers, gap), centers, edit uses)
-    if nearest_stranger(line, course, centers) is some((stranger, clearance)) {
+    course = round_course(line, centers, gap)
+      else straight_course(circles_passed(line, centers, gap), centers, edit uses)
+    if nearest_stranger(line, course.points, centers) is some((stranger, clearance)) {
       if clearance < touching * gap {
         names = line.circles.map(circle => figure.circles[circle].name).join(" ")
         name = figure.circles[stranger].name
         fail mistake("the line {names} runs through {name}, so add {name} to it or move it away")
       }
 
-      radius = min(radius, 0.8 * clearance)
+      radius = min(radius, radius_per_clearance * clearance)
     }
 
     courses.push(course)
   }
 
-  outline = Outline { centers, radius, courses, is_round }
+  outline = Outline { centers, radius, courses }
   if not outline.is_faithful_to(figure.line_circles()) {
     fail mistake("the circles would be too small for their lines to meet them, so spread them out")
   }
@@ -73,7 +84,7 @@ pub fn Outline.is_faithful_to(self, lines: [List<Size>]) -> Bool {
   if @courses.size != lines.size { return false }
   for index, line in lines {
     for circle, center in @centers {
-      if runs_through(@courses[index], center, @radius) != line.has(circle) { return false }
+      if runs_through(@courses[index].points, center, @radius) != line.has(circle) { return false }
     }
   }
 
@@ -122,7 +133,7 @@ fn nearest_stranger(line: Line, course: [Point], centers: [Point]) -> (Size, F64
 }
 
 // A ring is drawn round if a round course passes through all of its circles, and through no other.
-fn round_course(line: Line, centers: [Point], gap: F64) -> List<Point>? {
+fn round_course(line: Line, centers: [Point], gap: F64) -> Course? {
   if not line.is_ring { return none }
   own = line.circles.map(circle => centers[circle])
   middle = try circumcenter(own[0], own[own.size / 3], own[2 * own.size / 3])
@@ -134,7 +145,7 @@ fn round_course(line: Line, centers: [Point], gap: F64) -> List<Point>? {
     if not fits { return none }
   }
 
-  List.filled_by(121, step => middle + on_dial(radius, 3.0 * F64(step)))
+  Course.round(middle, radius)
 }
 
 // The line's stops, along with any of its own circles that it runs through between two of them.
@@ -155,12 +166,8 @@ fn circles_passed(line: Line, centers: [Point], gap: F64) -> List<Size> {
 
 // Where earlier lines already join two circles, this one bows aside so that it hides none of them.
 // If it doubles back, it retraces its own course.
-fn straight_course(
-  stops: [Size],
-  centers: [Point],
-  edit uses: Map<(Size, Size), Int>,
-) -> List<Point> {
-  var course: List<Point> = [centers[stops[0]]], joined = Set<(Size, Size)>()
+fn straight_course(stops: [Size], centers: [Point], edit uses: Map<(Size, Size), Int>) -> Course {
+  var points: List<Point> = [centers[stops[0]]], joined = Set<(Size, Size)>()
   for at in 1..stops.size {
     (from, to) = (stops[at - 1], stops[at])
     pair = (min(from, to), max(from, to))
@@ -168,18 +175,13 @@ fn straight_course(
     earlier = uses.get(pair) else 0
     if earlier > 0 {
       lane = if earlier % 2 == 1 { (earlier + 1) / 2 } else { -earlier / 2 }
-      aside = (centers[pair.1] - centers[pair.0]).perpendicular().scale(0.12 * F64(lane))
-      for step in 1..16 {
-        along = F64(step) / 16.0
-        course.push(
-          centers[from].mix(centers[to], along) + aside.scale(4.0 * along * (1.0 - along))
-        )
-      }
+      aside = (centers[pair.1] - centers[pair.0]).perpendicular().scale(lane_width * F64(lane))
+      points.append(bow_points(1.0, 16, along => (centers[from].mix(centers[to], along), aside)))
     }
 
-    course.push(centers[to])
+    points.push(centers[to])
   }
 
   for pair in joined { uses.increment(pair) }
-  course
+  Course { points }
 }

@@ -27,19 +27,19 @@ test "a figure that would mislead is refused" {
 
 test "a ring is round, unless that would take in other circles" {
   round = Outline.of(figure_of("circle A at 8 1\ncircle B at 3 6\ncircle C at 0 -3\nring A B C"))
-  expect round.courses[0].size > 100
-  expect round.courses[0].all(
+  expect round.courses[0].points.size > 100
+  expect round.courses[0].points.all(
     point => (distance(point, Point { x: 3.0, y: 1.0 }) - 5.0).abs() < 1e-9
   )
 
   cornered = Outline.of(figure_of("around A B C D E F radius 1\nring A C E\nring B D F"))
-  expect cornered.courses.map(course => course.size) == [4, 4]
+  expect cornered.courses.map(course => course.points.size) == [4, 4]
 }
 
 test "lines between the same two circles don't hide each other" {
   outline = Outline.of(figure_of("around A B radius 1\nline A B\nline B A\nline A B"))
-  expect outline.courses[0].size == 2
-  expect outline.courses[1][8].x * outline.courses[2][8].x < -0.01
+  expect outline.courses[0].points.size == 2
+  expect outline.courses[1].points[8].x * outline.courses[2].points[8].x < -0.01
 }
 
 // Whether two courses run along each other for a stretch, so that the later one hides the earlier.
@@ -62,7 +62,7 @@ fn overlap(a: [Point], b: [Point]) -> Bool {
 test "a line that doubles back through its own circle doesn't hide another line" {
   row = "circle A at 0 0\ncircle B at 2 0\ncircle C at 4 0\n"
   outline = Outline.of(figure_of(row + "line A B\nline A C B"))
-  expect not overlap(outline.courses[0], outline.courses[1])
+  expect not overlap(outline.courses[0].points, outline.courses[1].points)
 }
 
 test "no line runs along another, whatever order they take their circles in" (seed: Int) {
@@ -86,7 +86,7 @@ test "no line runs along another, whatever order they take their circles in" (se
   // A line that's described twice sets no new rule, so it may be drawn once.
   for a, over in outline.courses {
     for b, under in outline.courses[..a] {
-      expect lines[a].sorted() == lines[b].sorted() or not overlap(under, over)
+      expect lines[a].sorted() == lines[b].sorted() or not overlap(under.points, over.points)
     }
   }
 }

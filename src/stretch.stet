@@ -12,9 +12,9 @@ pub fn Stretch.ends(self) -> (Size, Size) { (min(@from, @to), max(@from, @to)) }
 // A stretch is listed each time that its line's walk passes it.
 pub fn stretches_of(figure: Figure, outline: Outline) -> List<Stretch> {
   var stretches = List<Stretch>(), rings = Set<List<Size>>()
-  for line in 0..outline.courses.size {
+  for line, course in outline.courses {
     circles = figure.lines[line].circles
-    if outline.is_round[line] {
+    if course.is_round {
       // A round ring that's described twice is seen once.
       if rings.has(circles.sorted()) { continue }
       rings.add(circles.sorted())
@@ -26,11 +26,13 @@ pub fn stretches_of(figure: Figure, outline: Outline) -> List<Stretch> {
   stretches
 }
 
-// A line's stretches, in the order that its course takes them. A round ring may start between two
-// circles, so it's followed round twice.
+// A line's stretches, in the order that its course takes them. A round ring has one for each of
+// its circles, and a line that doubles back has a stretch each time that it passes.
 pub fn walk_along(line: Size, figure: Figure, outline: Outline) -> List<Stretch> {
   (course, circles) = (outline.courses[line], figure.lines[line].circles)
-  followed = if outline.is_round[line] { course + course[1..] } else { copy course }
+
+  // A round course may start partway along a stretch, so it's followed past its end to finish that.
+  followed = if course.is_round { course.points + course.points[1..] } else { copy course.points }
   var walk = List<Stretch>(), segments = List<Segment>(), last: Size? = none
   for at in 1..followed.size {
     var rest = Segment { from: followed[at - 1], to: followed[at] }
@@ -40,6 +42,7 @@ pub fn walk_along(line: Size, figure: Figure, outline: Outline) -> List<Stretch>
       if last is some(from) and from != circle {
         segments.push(Segment { from: rest.from, to: cut })
         walk.push(Stretch { line, from, to: circle, segments })
+        if course.is_round and walk.size == circles.size { return walk }
       }
 
       segments = []
