@@ -47,9 +47,12 @@ pub fn label(
   color: Str,
   weight: Str = "normal",
 ) -> Html {
-  fitted = min(size, room / width_of(text))
+  text_at(text, at, min(size, room / width_of(text)), color, weight)
+}
+
+fn text_at(text: Str, at: Point, size: F64, color: Str, weight: Str = "normal") -> Html {
   """
-    <text x="{mm(at.x)}" y="{mm(at.y + 0.36 * fitted)}" font-size="{mm(fitted)}" text-anchor="middle" font-weight="{weight}" fill="{color}">{text}</text>
+    <text x="{mm(at.x)}" y="{mm(at.y + 0.36 * size)}" font-size="{mm(size)}" text-anchor="middle" font-weight="{weight}" fill="{color}">{text}</text>
 
     """
 }
@@ -168,11 +171,10 @@ pub fn number_size(text: Str, radius: F64) -> F64 {
 }
 
 fn circle(center: Point, radius: F64, entry: Entry) -> Html {
-  room = 2.0 * radius
   number: Html = match entry {
     :blank => ""
-    :given(text) => label(text, center, number_size(text, radius), room, ink, "bold")
-    :found(text) => label(text, center, number_size(text, radius), room, answer_ink)
+    :given(text) => text_at(text, center, number_size(text, radius), ink, "bold")
+    :found(text) => text_at(text, center, number_size(text, radius), answer_ink)
   }
 
   fill = if entry is :given(_) { "#ffe9a8" } else { "#ffffff" }

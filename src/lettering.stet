@@ -3,8 +3,8 @@
 import vectors { vec2 }
 import ./figure { Figure }
 import ./geometry { Point, distance }
+import ./legibility
 import ./marks { Mark }
-import ./mistake { mistake }
 import ./outline { Outline, line_width }
 import ./stretch { Stretch, stretches_of }
 
@@ -35,9 +35,7 @@ pub fn Lettering.of(figure: Figure, outline: Outline, marks: [Mark]) -> Letterin
     size *= 0.9
   }
 
-  fail mistake(
-    "the marks on the lines would be too small to read, so spread the figure out more evenly"
-  )
+  fail legibility.too_small_to_print([:marks])
 }
 
 // From the best to the worst: on the line and then beside it, from the middle outward.

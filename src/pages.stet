@@ -3,8 +3,8 @@ import markup
 import vectors { vec2 }
 import ./drawing { Entry, ink, label, mm, width_of }
 import ./geometry { Bounds, Point }
+import ./legibility { Detail }
 import ./lettering { Lettering }
-import ./mistake { mistake }
 import ./numbers { Notation }
 import ./outline { Outline }
 import ./puzzle { Puzzle }
@@ -42,28 +42,14 @@ const tile_height = 7.5
 const tile_gap = 1.5
 const faint = "#6b7785"
 
-// A child can write easily in a circle with the first radius. Under the second, nobody can.
-const roomy_radius = 4.5
-const least_radius = 2.0
-
-// A letter of the first size is easy to read on a photocopy. Under the second, it may be lost.
-const roomy_letter = 2.8
-const least_letter = 2.0
-
-// Numbers need 2 mm too, and this is the least size that's written as that.
-const least_number = 1.995
-
-// Without `chosen`, a page has as many puzzles as leave room to write, up to four.
 pub fn render(design: Design, puzzles: [Puzzle], chosen: PerPage?) -> List<Page> {
   // The lines that are drawn are the lines that were solved.
   proved require every puzzle in puzzles {
     design.outline.shows(puzzle.rules.lines) and design.outline.centers.size == puzzle.clues.size
   }
 
-  // One to a page is tried first, so that lowering --per-page is only advised if it would help.
-  design.refuse_if_too_small(puzzles, 1)
   per_page = chosen else design.best_per_page(puzzles)
-  if per_page > 1 { design.refuse_if_too_small(puzzles, per_page) }
+  design.refuse_if_too_small(puzzles, per_page)
 
   page_count = puzzles.size.ceil_div(per_page)
   List.filled_by(page_count, index => {
@@ -80,59 +66,57 @@ pub fn render(design: Design, puzzles: [Puzzle], chosen: PerPage?) -> List<Page>
   })
 }
 
-fn Design.refuse_if_too_small(self, puzzles: [Puzzle], per_page: PerPage) {
-  var flaws = List<Text>(), advice = "use shorter ones or a less crowded figure"
-  if not @has_legible_numbers(puzzles, per_page) {
-    flaws.push("the numbers would be too small to read")
-  }
-
-  if @flaw_in_figure(@smallest_scale(puzzles, per_page)) is some(flaw) {
-    flaws.push(flaw)
-    advice = "spread the figure out more evenly"
-  }
-
-  if per_page > 1 { advice = "lower --per-page" }
-  if not flaws.is_empty() { fail mistake("{flaws.join(", and ")}, so {advice}") }
-}
-
-fn Design.flaw_in_figure(self, scale: F64) -> Text? {
-  if @outline.radius * scale < least_radius { return "the circles would be too small to write in" }
-  if not @has_letters_of(least_letter, scale) {
-    return "the marks on the lines would be too small to read"
-  }
-
-  none
-}
-
+// As many as leave room to write, up to four.
 fn Design.best_per_page(self, puzzles: [Puzzle]) -> PerPage {
   if puzzles.size > 2 and @is_roomy(puzzles, 4) { return 4 }
   if puzzles.size > 1 and @is_roomy(puzzles, 2) { 2 } else { 1 }
 }
 
 fn Design.is_roomy(self, puzzles: [Puzzle], per_page: PerPage) -> Bool {
-  scale = @smallest_scale(puzzles, per_page)
-  @outline.radius * scale >= roomy_radius
-    and @has_letters_of(roomy_letter, scale)
-    and @has_legible_numbers(puzzles, per_page)
+  Detail.all.all(detail => @is_at_least(detail, detail.roomy, puzzles, per_page))
+}
+
+fn Design.refuse_if_too_small(self, puzzles: [Puzzle], per_page: PerPage) {
+  too_small = @too_small(puzzles, per_page)
+  if too_small.is_empty() { return }
+  even_alone = @too_small(puzzles, 1)
+  if even_alone.is_empty() { fail legibility.too_small_to_share(too_small) }
+  fail legibility.too_small_to_print(even_alone)
+}
+
+fn Design.too_small(self, puzzles: [Puzzle], per_page: PerPage) -> List<Detail> {
+  Detail.all.filter(detail => not @is_at_least(detail, detail.least, puzzles, per_page))
+}
+
+// Whether the detail has this size or more, on every card that has it.
+fn Design.is_at_least(
+  self,
+  detail: Detail,
+  size: F64,
+  puzzles: [Puzzle],
+  per_page: PerPage,
+) -> Bool {
+  match detail {
+    :circles => @outline.radius * @smallest_scale(puzzles, per_page) >= size
+    :marks => {
+      marked = @lettering else return true
+      marked.size * @smallest_scale(puzzles, per_page) >= size
+    }
+    :numbers => @has_numbers_of(size, puzzles, per_page)
+  }
 }
 
 // A number shrinks to fit its circle, but not in the bank, whose tiles widen instead.
-fn Design.has_legible_numbers(self, puzzles: [Puzzle], per_page: PerPage) -> Bool {
+fn Design.has_numbers_of(self, size: F64, puzzles: [Puzzle], per_page: PerPage) -> Bool {
   frame = @paper.frame(per_page, 0)
   puzzles.all(puzzle => Side.all.all(side => {
     area = @area_on(side, puzzle, frame)
     radius = @outline.radius * drawing.scale_for(@outline, area.high - area.low)
     @entries(side, puzzle).all(entry => match entry {
       :blank => true
-      :given(text) | :found(text) => drawing.number_size(text, radius) >= least_number
+      :given(text) | :found(text) => drawing.number_size(text, radius) >= size
     })
   }))
-}
-
-// This is true of a figure that needs no letters.
-fn Design.has_letters_of(self, size: F64, scale: F64) -> Bool {
-  marked = @lettering else return true
-  marked.size * scale >= size
 }
 
 fn Design.smallest_scale(self, puzzles: [Puzzle], per_page: PerPage) -> F64 {
