@@ -2,9 +2,7 @@
 import ./figure { Figure }
 import ./mistake { mistake }
 import ./puzzle { Demand }
-
-// No puzzle can have these blanks, whatever its answer is.
-pub data Hopeless { message: Text }
+import ./shortage { Shortage }
 
 // They come in the figure's order, however they were named.
 pub fn circles_named(figure: Figure, names: [Text]) -> List<Size> {
@@ -35,7 +33,7 @@ pub fn refuse_if_hopeless(figure: Figure, demand: Demand) {
   Demand { level, blank } = demand
   if blank.is_empty() { return }
   if blank.size == figure.circles.size {
-    fail Hopeless { message: "a puzzle needs a starting number, so leave a circle out of --blank" }
+    fail Shortage { message: "a puzzle needs a starting number, so leave a circle out of --blank" }
   }
 
   var by_lines = Map<List<Bool>, Text>()
@@ -43,7 +41,7 @@ pub fn refuse_if_hopeless(figure: Figure, demand: Demand) {
     name = figure.circles[circle].name
     is_on = figure.lines.map(line => line.circles.has(circle))
     if by_lines.get(is_on) is some(twin) {
-      fail Hopeless {
+      fail Shortage {
         message: "{twin} and {name} are on just the same lines and could swap numbers, so leave one out of --blank",
       }
     }
@@ -52,7 +50,7 @@ pub fn refuse_if_hopeless(figure: Figure, demand: Demand) {
   }
 
   if level is :easy and not yields_to_subtraction(figure, blank) {
-    fail Hopeless {
+    fail Shortage {
       message: "an easy puzzle is done by subtraction, which can't fill the --blank circles, so name fewer circles or raise --level",
     }
   }

@@ -2,8 +2,7 @@ import cli
 import io
 import system
 import ./description { Description }
-import ./figure { Figure }
-import ./kept_blank { Hopeless }
+import ./kept_blank
 import ./lettering { Lettering }
 import ./marks { Mark }
 import ./mistake { Mistake, mistake }
@@ -11,17 +10,17 @@ import ./pages { Design, Paper, PerPage }
 import ./plan { Plan }
 import ./presets
 import ./puzzle { Demand, Level }
-import ./puzzle_set { PuzzleSet, Request, TooFew }
+import ./puzzle_set { PuzzleSet, Request }
 import ./record { Record }
 import ./record_file { Addition, Outdated }
 import ./saving
+import ./shortage { Shortage }
+import ./sketch
 import ./subject { Subject }
 import ./totals
 
 // What the search spends for each point of --effort, which is about a second's work.
 const effort_unit = 50_000_000
-
-const default_level = Level.medium
 
 // Makes equal-sum puzzles on stars, wheels and any other figure of circles and lines. FIGURE is a
 // file that describes one, or a ready-made one such as star-6, wheel-8 or triangle-4.
@@ -92,25 +91,11 @@ fn read_description(figure: cli.File) -> Description {
 fn read_subject(figure: cli.File, numbers: Text?) -> Subject {
   described = read_description(figure)
   subject = Subject.new(described, numbers)
-  if described.has_circle_row and risk_to_a_sketch(subject.figure) is some(risk) {
-    found = subject.symmetries.size.with_noun("symmetry was", "symmetries were")
-    io.print_error(
-      "magic: warning: {risk}, and {found} found, so place it exactly if you meant more"
-    )
+  if sketch.warning(described, subject.symmetries.size) is some(warning) {
+    io.print_error("magic: warning: {warning}")
   }
 
   subject
-}
-
-// Why a sketch of the figure could lose symmetries, however close it is.
-fn risk_to_a_sketch(figure: Figure) -> Text? {
-  // No line ties one piece to another, so a sketch can't show how they were meant to line up.
-  pieces = figure.piece_count()
-  if pieces > 1 { return "the figure is in {pieces} pieces" }
-
-  // A sketch's layout goes by the straight way between a ring's circles, and not by its curve.
-  if figure.lines.any(line => line.is_ring) { return "the figure has rings" }
-  none
 }
 
 fn make(figure: cli.File, options: MakeOptions) {
@@ -175,12 +160,15 @@ fn make_new(subject: Subject, line_marks: List<Mark>?, options: MakeOptions) {
     seed: choose_seed(options.seed, earlier),
     totals: subject.totals_to_try(Plan.new(subject.rules, []), options.total),
     count: options.count else 4,
-    demand: Demand { level: options.level else default_level, blank },
+    demand: Demand { level: options.level else Level.medium, blank },
     effort: options.effort * effort_unit,
   }
 
   kept_blank.refuse_if_hopeless(subject.figure, request.demand)
-  set = earlier.new_set(subject, request)
+  set = earlier.new_set(subject, request) catch too_few {
+    fail shortage.explain(too_few, request.demand, options.total)
+  }
+
   addition = file.map(found => Addition {
     file: found,
     rows: record.write_set(subject, request.seed, request.demand.level, set.puzzles),
@@ -243,40 +231,6 @@ fn save_set(
   "Saved set {number} in {options.out.text()}: {puzzles} on {sheets}, with keys\n"
 }
 
-fn explain(shortage: TooFew, command: Command) -> Text {
-  chosen = if command is :make(_, options) { options.total } else { none }
-  scope = if chosen is some(total) { " with a total of {total}" } else { "" }
-  answers = shortage.found.with_noun("answer", "answers") + scope
-  if command is :make(_, options)
-      and not options.blank.is_empty()
-      and (shortage.some_are_unfair or not shortage.is_certain) {
-    return blame_blanks(shortage, scope, options.level else default_level)
-  }
-
-  match (shortage.is_certain, shortage.found) {
-    (true, 0) if shortage.some_are_used =>
-      "the figure has no answers left{scope}, so try other numbers or see `magic totals`"
-    (true, found) if shortage.some_are_used =>
-      "the figure has only {found.with_noun("answer", "answers")} left{scope}, so lower --count"
-    (true, 0) => "there's no answer{scope}, so try other numbers or see `magic totals`"
-    (true, _) =>
-      "the figure has only {answers}, not counting turns and reflections, so lower --count"
-    (false, _) => "the search gave up after finding {answers}, so try a higher --effort"
-  }
-}
-
-fn blame_blanks(shortage: TooFew, scope: Str, level: Level) -> Text {
-  among = if shortage.some_are_used { " left{scope}" } else { "{scope}" }
-  answers = shortage.found.with_noun("answer", "answers")
-  flaw = "would be too hard for the level or have several completions"
-  advice = if level is :hard { "name fewer circles" } else { "name fewer circles or raise --level" }
-  match (shortage.is_certain, shortage.found) {
-    (true, 0) => "with --blank, every puzzle{among} {flaw}, so {advice}"
-    (true, _) => "with --blank, the figure has only {answers}{among}, as other puzzles {flaw}, so lower --count, or {advice}"
-    (false, _) => "with --blank, the search gave up after finding {answers}{scope}, so try a higher --effort, or {advice}"
-  }
-}
-
 fn list_totals(figure: cli.File, options: TotalsOptions) {
   claim never uses files except [files.read]
 
@@ -321,8 +275,7 @@ fn main() -> u8 {
   command = cli.read<Command>("magic") catch e { return cli.report(e) }
   run(command) catch e {
     return match e {
-      TooFew(shortage) => report(1, explain(shortage, command))
-      Hopeless(found) => report(1, found.message)
+      Shortage(found) => report(1, found.message)
       Mistake(found) => report(2, found.message)
       io.Error(failure) => report(3, failure.unquoted())
     }
