@@ -35,7 +35,7 @@ pub fn draw(figure: Figure, outline: Outline) -> Outline {
   fail mistake("the lines are too crowded to draw apart, so spread the figure out more evenly")
 }
 
-fn hides_no_line(figure: Figure, outline: Outline) -> Bool {
+pub fn hides_no_line(figure: Figure, outline: Outline) -> Bool {
   stretches = stretches_of(figure, outline)
   stretches.all(stretch => clearance(stretch, stretches, outline, enough: showing) >= showing)
 }

@@ -3,14 +3,13 @@ import io
 import system
 import ./description { Description }
 import ./kept_blank
-import ./lettering { Lettering }
-import ./marks { Mark }
 import ./mistake { Mistake, mistake }
-import ./pages { Design, Paper, PerPage }
+import ./pages { Paper, PerPage }
 import ./plan { Plan }
 import ./presets
+import ./printable { Printable }
 import ./puzzle { Demand, Level }
-import ./puzzle_set { PuzzleSet, Request }
+import ./puzzle_set { NumberedSet, Request }
 import ./record { Record }
 import ./record_file { Addition, Outdated }
 import ./saving
@@ -99,14 +98,12 @@ fn read_subject(figure: cli.File, numbers: Text?) -> Subject {
 }
 
 fn make(figure: cli.File, options: MakeOptions) {
-  subject = read_subject(figure, options.numbers).drawn_apart()
-  line_marks = marks.choose(subject.figure, subject.outline, options.effort * effort_unit)
-
+  printable = Printable.new(read_subject(figure, options.numbers), options.effort * effort_unit)
   loop {
     {
       match (options.record, options.again) {
-        (some(named), some(number)) => make_again(subject, line_marks, named, number, options)
-        else => make_new(subject, line_marks, options)
+        (some(named), some(number)) => make_again(printable, named, number, options)
+        else => make_new(printable, options)
       }
     } catch Outdated(_) {
       // The record has changed, so a new set might repeat an answer, and is made afresh.
@@ -117,24 +114,18 @@ fn make(figure: cli.File, options: MakeOptions) {
   }
 }
 
-fn make_again(
-  subject: Subject,
-  line_marks: List<Mark>?,
-  named: cli.File,
-  number: Size,
-  options: MakeOptions,
-) {
+fn make_again(printable: Printable, named: cli.File, number: Size, options: MakeOptions) {
   claim Addition.commit never called
 
   earlier = record_file.read(named.path(), named.text())
-  (set, level) = earlier.earlier_set(number, subject, options.effort * effort_unit) catch e {
+  numbered = earlier.earlier_set(number, printable.subject, options.effort * effort_unit) catch e {
     fail mistake("{named.text()}: {e.message}")
   }
 
-  io.write_stdout(save_set(subject, line_marks, set, number, level, options, none))
+  io.write_stdout(save_set(printable, numbered, options, none))
 }
 
-fn make_new(subject: Subject, line_marks: List<Mark>?, options: MakeOptions) {
+fn make_new(printable: Printable, options: MakeOptions) {
   // No page is moved into place until the set is in the record.
   claim before io.Folder.rename(_, _, _, _, _) {
     options.record is none or Addition.commit returned _
@@ -143,12 +134,13 @@ fn make_new(subject: Subject, line_marks: List<Mark>?, options: MakeOptions) {
   // A circle that's named with --blank never has a starting number.
   claim before pages.render(_, puzzles, _) {
     every each in puzzles {
-      every at, circle in subject.figure.circles {
+      every at, circle in printable.subject.figure.circles {
         if options.blank_names().has(circle.name) { each.clues[at] is none }
       }
     }
   }
 
+  subject = printable.subject
   blank = kept_blank.circles_named(subject.figure, options.blank_names())
   file = match options.record {
     some(named) => some(record_file.read_to_add(named.path(), named.text()))
@@ -169,15 +161,12 @@ fn make_new(subject: Subject, line_marks: List<Mark>?, options: MakeOptions) {
     fail shortage.explain(too_few, request.demand, options.total)
   }
 
-  addition = file.map(found => Addition {
-    file: found,
-    rows: record.write_set(subject, request.seed, request.demand.level, set.puzzles),
-  })
-
-  var said =
-    save_set(subject, line_marks, set, request.seed, request.demand.level, options, addition)
+  numbered = NumberedSet { number: request.seed, level: request.demand.level, set }
+  addition = file.map(found => Addition { file: found, rows: record.write_set(subject, numbered) })
+  var said = save_set(printable, numbered, options, addition)
   if options.record is some(named) {
-    answers = (earlier.used_count(subject) + set.puzzles.size).with_noun("answer", "answers")
+    answers =
+      (earlier.used_count(subject) + numbered.set.puzzles.size).with_noun("answer", "answers")
     said.add("{named.text()} now has {answers} for this figure\n")
   }
 
@@ -199,26 +188,14 @@ fn choose_seed(chosen: Size?, earlier: Record) -> Size {
 
 // Returns the line that says what was saved.
 fn save_set(
-  subject: Subject,
-  line_marks: List<Mark>?,
-  set: PuzzleSet,
-  number: Int,
-  level: Level,
+  printable: Printable,
+  numbered: NumberedSet,
   options: MakeOptions,
   addition: Addition?,
 ) -> Text {
-  proved require set.rules == subject.rules
+  proved require numbered.set.rules == printable.subject.rules
 
-  design = Design {
-    title: subject.title,
-    footer: "Set {number} · {level.name}",
-    outline: subject.outline,
-    lettering: line_marks.map(chosen => Lettering.of(subject.figure, subject.outline, chosen)),
-    notation: subject.notation,
-    paper: options.paper,
-  }
-
-  rendered = pages.render(design, set.puzzles, options.per_page)
+  rendered = printable.pages_of(numbered, options.paper, options.per_page)
   if options.record is some(named)
       and saving.is_in_the_way(named.path(), options.out.path(), rendered.size) {
     fail mistake("saving the pages could remove {named.text()}, so keep the record somewhere else")
@@ -226,9 +203,9 @@ fn save_set(
 
   saving.save(options.out.path(), rendered, options.replace, addition)
 
-  puzzles = set.puzzles.size.with_noun("puzzle", "puzzles")
+  puzzles = numbered.set.puzzles.size.with_noun("puzzle", "puzzles")
   sheets = rendered.size.with_noun("page", "pages")
-  "Saved set {number} in {options.out.text()}: {puzzles} on {sheets}, with keys\n"
+  "Saved set {numbered.number} in {options.out.text()}: {puzzles} on {sheets}, with keys\n"
 }
 
 fn list_totals(figure: cli.File, options: TotalsOptions) {

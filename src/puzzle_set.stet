@@ -1,7 +1,7 @@
 // Gathers puzzles whose answers are all different, however they're turned or reflected.
 import random
 import ./plan { Plan }
-import ./puzzle { Demand, Puzzle, leaves_blank }
+import ./puzzle { Demand, Level, Puzzle, leaves_blank }
 import ./rules { Rules, has_answer, is_answer }
 import ./search { Answers }
 import ./symmetry { Symmetry, are_symmetries_of }
@@ -81,6 +81,9 @@ fn is_moved_by(move: [Size], a: [Int], b: [Int]) -> Bool {
 
   true
 }
+
+// The number and the level are at the foot of a set's pages, and head its rows in a record.
+pub data NumberedSet { number: Int, level: Level, set: PuzzleSet }
 
 // `effort` is how long to look for each new answer.
 pub data Request { totals: List<Int>, count: Size, demand: Demand, seed: Int, effort: Int }

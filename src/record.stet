@@ -2,7 +2,7 @@
 import ./mistake { mistake }
 import ./numbers { Fraction }
 import ./puzzle { Level, Puzzle, leaves_blank }
-import ./puzzle_set { PuzzleSet, Request, is_among, is_copy }
+import ./puzzle_set { NumberedSet, PuzzleSet, Request, is_among, is_copy }
 import ./rows
 import ./search { Answers }
 import ./subject { Subject }
@@ -61,9 +61,9 @@ fn Record.read_puzzle(edit self, number: Int, words: [Str]) {
   @rows.push(Row { number, set, entries })
 }
 
-pub fn write_set(subject: Subject, number: Int, level: Level, puzzles: [Puzzle]) -> Text {
-  var text = "set {number} {level.name}\n"
-  for each in puzzles {
+pub fn write_set(subject: Subject, numbered: NumberedSet) -> Text {
+  var text = "set {numbered.number} {numbered.level.name}\n"
+  for each in numbered.set.puzzles {
     text.add("puzzle")
     for at, circle in subject.figure.circles {
       star = if each.clues[at] is none { "" } else { "*" }
@@ -162,13 +162,13 @@ pub fn Record.new_set(self, subject: Subject, request: Request) -> PuzzleSet {
 }
 
 // A set as its rows give it. They may have been typed in, so each is checked, with all of `effort`.
-pub fn Record.earlier_set(self, number: Size, subject: Subject, effort: Int) -> (PuzzleSet, Level) {
+pub fn Record.earlier_set(self, number: Size, subject: Subject, effort: Int) -> NumberedSet {
   claim if succeeds {
-    result.0.rules == subject.rules and result.0.symmetries == subject.symmetries
+    result.set.rules == subject.rules and result.set.symmetries == subject.symmetries
   }
 
   claim if succeeds {
-    result.0.puzzles.size == @rows.count(row => row.set == number)
+    result.set.puzzles.size == @rows.count(row => row.set == number)
   }
 
   level = @levels.get(number) else fail mistake("there's no set {number}")
@@ -179,7 +179,7 @@ pub fn Record.earlier_set(self, number: Size, subject: Subject, effort: Int) -> 
   }
 
   if set.puzzles.is_empty() { fail mistake("set {number} has no puzzles") }
-  (set, level)
+  NumberedSet { number, level, set }
 }
 
 fn Row.add_to(self, edit set: PuzzleSet, subject: Subject, effort: Int) {

@@ -103,8 +103,9 @@ test "a set is read back as it was written, whatever its names and numbers" {
   totals = subject.totals_to_try(Plan.new(subject.rules, []), none)
   request = Request { totals, count: 3, demand: Demand { level }, seed: 7, effort: 1_000_000 }
   set = empty().new_set(subject, request)
-  record = parse(write_set(subject, 7, level, set.puzzles))
-  expect record.earlier_set(7, subject, 1) == (set, level) and record.used_count(subject) == 3
+  numbered = NumberedSet { number: 7, level, set }
+  record = parse(write_set(subject, numbered))
+  expect record.earlier_set(7, subject, 1) == numbered and record.used_count(subject) == 3
 }
 
 test "a set that's typed in is refused at its first bad row" {

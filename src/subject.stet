@@ -1,5 +1,4 @@
 // A figure and its numbers, read and checked. Its claims tie what's solved to what was described.
-import ./apart
 import ./description { Description }
 import ./figure { Figure }
 import ./numbers { Notation }
@@ -13,7 +12,7 @@ import ./totals { Tally }
 pub type Subject {
   pub readonly title: Text,
   pub readonly figure: Figure,
-  pub readonly outline: Outline,
+  pub readonly outline: Outline,  // It may hide a line. A Printable has one that's drawn apart.
   pub readonly rules: Rules,
   pub readonly notation: Notation,
   pub readonly symmetries: List<Symmetry>,
@@ -38,11 +37,6 @@ pub fn Subject.new(described: Description, chosen_numbers: Text?) -> Subject {
     notation: set.notation,
     symmetries: symmetry.find_all(figure),
   }
-}
-
-// Only printing needs this, so a figure that's too crowded for it still has its totals listed.
-pub fn Subject.drawn_apart(self) -> Subject {
-  Subject { ..self, outline: apart.draw(@figure, @outline) }
 }
 
 // The chosen total, or else all that could have an answer.
