@@ -5,7 +5,7 @@ import ./figure { Figure }
 import ./geometry { Point, Segment, distance }
 import ./mistake { mistake }
 import ./outline { Outline, line_width }
-import ./stretch { Stretch, stretches_of, walk_along }
+import ./stretch { Stretch, passes_of, walk_along }
 
 // A line shows where it's the first of these from all others, which leaves a sliver of paper. At
 // the second, there's room for its letter too.
@@ -36,7 +36,7 @@ pub fn draw(figure: Figure, outline: Outline) -> Outline {
 }
 
 pub fn hides_no_line(figure: Figure, outline: Outline) -> Bool {
-  stretches = stretches_of(figure, outline)
+  stretches = passes_of(figure, outline)
   stretches.all(stretch => clearance(stretch, stretches, outline, enough: showing) >= showing)
 }
 
@@ -64,7 +64,7 @@ fn clearance(stretch: Stretch, stretches: [Stretch], outline: Outline, enough: F
 // Round rings go last, so that they stay round unless they run along each other.
 fn bow_cramped_lines(figure: Figure, edit outline: Outline) {
   lines: List<Size> = List.filled_by(figure.lines.size, line => line)
-  var stretches = stretches_of(figure, outline)
+  var stretches = passes_of(figure, outline)
   for line in lines.sorted_by(each => outline.courses[each].is_round) {
     var bows = Map<(Size, Size), Stretch>()
     for stretch in stretches {
@@ -75,7 +75,7 @@ fn bow_cramped_lines(figure: Figure, edit outline: Outline) {
 
     if bows.size == 0 { continue }
     outline.courses[line] = course_with(bows, line, figure, outline)
-    stretches = stretches_of(figure, outline)
+    stretches = passes_of(figure, outline)
   }
 }
 

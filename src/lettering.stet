@@ -21,9 +21,7 @@ pub fn Letter.center(self, size: F64, outline: Outline) -> Point {
 
 // The letters are as large as they can all be, up to about the size of the numbers.
 pub fn Lettering.of(figure: Figure, outline: Outline, marks: [Mark]) -> Lettering {
-  // A stretch that its line retraces has one letter.
-  passes = stretches_of(figure, outline)
-  stretches = Map.of(passes, each => ((each.line, each.ends()), each)).values()
+  stretches = stretches_of(figure, outline)
   var size = outline.radius
 
   // No paper is large enough for a letter under a twentieth of a circle's radius to be read.

@@ -9,9 +9,22 @@ pub data Stretch { line: Size, from: Size, to: Size, segments: List<Segment> }
 // This is the same whichever way the stretch is followed.
 pub fn Stretch.ends(self) -> (Size, Size) { (min(@from, @to), max(@from, @to)) }
 
-// A stretch is listed each time that its line's walk passes it.
+// Each stretch of each line once, as its last pass has it.
 pub fn stretches_of(figure: Figure, outline: Outline) -> List<Stretch> {
-  var stretches = List<Stretch>(), rings = Set<List<Size>>()
+  Map.of(passes_of(figure, outline), each => ((each.line, each.ends()), each)).values()
+}
+
+// A line's stretches in the order that it's drawn: once round a ring, or there and back again if
+// the line doubles back.
+pub fn walk_along(line: Size, figure: Figure, outline: Outline) -> List<Stretch> {
+  passes = passes_along(line, figure, outline)
+  if outline.courses[line].is_round { return passes.first_items(figure.lines[line].circles.size) }
+  passes
+}
+
+// All that's drawn, for measuring. A stretch may be listed more than once.
+pub fn passes_of(figure: Figure, outline: Outline) -> List<Stretch> {
+  var passes = List<Stretch>(), rings = Set<List<Size>>()
   for line, course in outline.courses {
     circles = figure.lines[line].circles
     if course.is_round {
@@ -20,20 +33,18 @@ pub fn stretches_of(figure: Figure, outline: Outline) -> List<Stretch> {
       rings.add(circles.sorted())
     }
 
-    stretches.append(walk_along(line, figure, outline))
+    passes.append(passes_along(line, figure, outline))
   }
 
-  stretches
+  passes
 }
 
-// A line's stretches, in the order that its course takes them. A round ring has one for each of
-// its circles, and a line that doubles back has a stretch each time that it passes.
-pub fn walk_along(line: Size, figure: Figure, outline: Outline) -> List<Stretch> {
+// A round course may start partway along a stretch, so it's followed round twice. The two laps
+// differ by rounding, which is enough to move a letter, so stopping sooner would change some pages.
+fn passes_along(line: Size, figure: Figure, outline: Outline) -> List<Stretch> {
   (course, circles) = (outline.courses[line], figure.lines[line].circles)
-
-  // A round course may start partway along a stretch, so it's followed past its end to finish that.
   followed = if course.is_round { course.points + course.points[1..] } else { copy course.points }
-  var walk = List<Stretch>(), segments = List<Segment>(), last: Size? = none
+  var passes = List<Stretch>(), segments = List<Segment>(), last: Size? = none
   for at in 1..followed.size {
     var rest = Segment { from: followed[at - 1], to: followed[at] }
     met = circles.filter(circle => rest.distance_to(outline.centers[circle]) < outline.radius)
@@ -41,8 +52,7 @@ pub fn walk_along(line: Size, figure: Figure, outline: Outline) -> List<Stretch>
       cut = rest.nearest_to(outline.centers[circle])
       if last is some(from) and from != circle {
         segments.push(Segment { from: rest.from, to: cut })
-        walk.push(Stretch { line, from, to: circle, segments })
-        if course.is_round and walk.size == circles.size { return walk }
+        passes.push(Stretch { line, from, to: circle, segments })
       }
 
       segments = []
@@ -53,7 +63,7 @@ pub fn walk_along(line: Size, figure: Figure, outline: Outline) -> List<Stretch>
     if rest.from != rest.to { segments.push(rest) }
   }
 
-  walk
+  passes
 }
 
 pub fn Stretch.points(self) -> List<Point> {

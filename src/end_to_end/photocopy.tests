@@ -385,3 +385,19 @@ test "one figure can have a line that bows for another line, and one that bows f
     expect shows_every_stretch(page) and read_marks(page) == ["A", "C", "E"]
   })
 }
+
+// The middle of the ring's first stretch is just at a corner of its course, so rounding decides
+// which way the letter stands off.
+test "a letter beside a round ring is where it always has been" with scenarios {
+  names = List.filled_by(20, at => "c{at}")
+  var text = ""
+  for at, name in names { text.add("around {name} radius 9 turned {8 * at - 1}\n") }
+  text.add("ring {names.join(" ")}\naround x radius 2 turned 210\nline x {names[..18].join(" ")}")
+  with_tool(() => {
+    write_file("figure", text)
+    expect run_command("make figure --paper letter --level easy -n 1 --seed 1 -o out").exit_code
+      == 0
+    first = shapes_in(read_saved("out/key-1.svg")).labels.first_where(label => label.text == "A")
+    expect first?.at == vec2(110.98, 72.7)
+  })
+}
